@@ -1,0 +1,31 @@
+# Notes
+
+## Open questions about the spec
+The spec leaves these open. Each says what the program does today.
+
+1. **What form do a project's criteria take?** A square is *core* if it has walls, or pottery at the
+   project's adjusted density. A cluster of core squares is a site if it has enough squares and
+   sherds, or enough walls. The project gives every number, and none has a default.
+2. **Does a thin spread of pottery join two sites?** No, or background sherds would turn a valley
+   into one site. Core squares join core squares, and thin ones join thin ones. So the thin halo of
+   a site is a cluster of its own, and never a site.
+3. **Can wide styles confirm a period together, or top up too few closely dated sherds?** No.
+   Sherds on the surface needn't be of one date, so wide styles only ever make a period possible.
+4. **How wide a stretch of unwalked ground could join two sites?** The grid has no boundary, so
+   with no limit nearly any two sites could be joined. The project sets the limit.
+5. **Is a square empty if it was walked, but its ground could hardly be seen?** No. Below the
+   project's minimum visibility it's listed as unwalked ground is, unless it's core already. What
+   was found in it still counts.
+
+## Rules that must always hold
+1. No square is in two clusters, and every square with finds is in one.
+2. Every sherd and wall that we counted is reported once, exactly as we counted it.
+3. Ground that we didn't walk is never taken to be empty: if it could extend or join sites, we're
+   told.
+4. A style that spans several periods never confirms any of them.
+5. Neighboring squares of the same kind are in the same cluster, and no cluster is in two pieces.
+6. A cluster is a site exactly when it meets our criteria. Poor visibility never counts against
+   the pottery that we did find, and finding more never costs us a site.
+7. The order in which we list the squares doesn't change the answer.
+
+## Other rules
