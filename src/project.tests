@@ -1,0 +1,37 @@
+const example: [u8] = embed "../example/project.json"
+
+// The message that the example gets after one edit.
+fn refusal(before: Str, after: Str) -> Text {
+  _ = Project.from_json(example.replace(before, after)) catch e { return "{e}" }
+  "accepted"
+}
+
+test "reads a project" {
+  project = Project.from_json(example)
+  expect project.square_side_metres == 20 and project.criteria.neighbors == :edges_and_corners
+  expect project.periods[0].years.from == -200 and project.styles[4].years is none
+}
+
+test "a project needn't let walls make a site, but has to give its other criteria" {
+  expect refusal(`"site_min_walls": 2,`, "") == "accepted"
+  expect refusal(`"site_min_sherds": 30,`, "") == `"criteria.site_min_sherds": is needed`
+  expect refusal("site_min_walls", "site_min_wall")
+    == `"criteria": line 9: site_min_wall isn't allowed here. Did you mean site_min_walls?`
+}
+
+test "refuses numbers that are out of range" {
+  expect refusal(`"square_side_metres": 20`, `"square_side_metres": 0`)
+    == `"square_side_metres": must be 1 to 100000`
+  expect refusal(`"period_min_sherds": 3`, `"period_min_sherds": 0`)
+    == `"criteria.period_min_sherds": must be at least 1`
+}
+
+test "refuses a chronology that contradicts itself" {
+  expect refusal(`"from": -100, "to": 400`, `"from": 400, "to": -100`)
+    == "\"styles[0].years\": `from` has to be earlier than `to`"
+  expect refusal(`"from": 600`, `"from": 599`) == `"periods": periods can't overlap`
+  expect refusal("Late Horizon", "Middle Horizon")
+    == `"periods": each period needs a name of its own`
+  expect refusal("Inca", "Wari") == `"styles": each style needs a name of its own`
+  expect refusal("Inca", " ") == `"styles": each style needs a name of its own`
+}
