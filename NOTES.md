@@ -29,3 +29,6 @@ The spec leaves these open. Each says what the program does today.
 7. The order in which we list the squares doesn't change the answer.
 
 ## Other rules
+- Wall counts aren't adjusted for visibility, since walls stand above the ground cover.
+- A square with a visibility of 0 may have walls, but is refused if it has sherds.
+- A style that runs past a period into years that no period covers doesn't confirm it either.

@@ -1,0 +1,50 @@
+// Small surveys for the other modules' tests.
+import ./dating { Period, Style, Years }
+import ./grid { Square }
+import ./project { Criteria, Percent, Project }
+import ./survey { Count, Survey, Walked }
+
+// A square is 10 m wide, so it takes 5 sherds in full view to make it core.
+pub const criteria = Criteria {
+  neighbors: :edges,
+  core_density: 500,
+  min_visibility: 20,
+  site_min_squares: 2,
+  site_min_sherds: 12,
+  site_min_walls: 2,
+  scatter_min_finds: 4,
+  period_min_sherds: 3,
+  max_gap_squares: 2,
+}
+
+pub fn project_with(rules: Criteria) -> Project {
+  Project {
+    square_side_metres: 10,
+    criteria: rules,
+    periods: [
+      Period { name: "early", years: Years { from: 0, to: 500 } },
+      Period { name: "late", years: Years { from: 500, to: 1000 } },
+    ],
+    styles: [
+      Style { name: "fine", years: Years { from: 100, to: 500 } },
+      Style { name: "wide", years: Years { from: 400, to: 900 } },
+    ],
+  }
+}
+
+pub fn at(east: Int, north: Int) -> Square { Square { east, north } }
+
+pub fn walked(
+  square: Square,
+  sherds: Count,
+  visibility: Percent = 100,
+  walls: Count = 0,
+) -> Walked {
+  Walked { square, visibility, walls, sherds: [sherds, 0] }
+}
+
+pub fn survey_of(entries: [Walked], rules: Criteria = criteria) -> Survey {
+  var survey = Survey(project_with(rules))
+  for entry in entries { survey.record(entry) }
+  survey
+}

@@ -1,0 +1,97 @@
+// What the crews recorded, and what it says about each square.
+import ./grid { Square }
+import ./project { Metres, Percent, Project }
+
+// The limit keeps a density within 64 bits.
+pub type Count = Int where 0 <= it <= 1_000_000_000
+
+pub data Walked {
+  square: Square,
+  // How much of the ground could be seen.
+  visibility: Percent,
+  walls: Count,
+  // One count for each of the project's styles, in the project's order.
+  sherds: List<Count>,
+}
+
+pub fn Walked.total_sherds(self) -> Int { @sherds.sum() }
+
+pub fn Walked.has_finds(self) -> Bool {
+  claim result == (@walls > 0 or any count in @sherds { count > 0 })
+
+  @walls > 0 or @sherds.any(count => count > 0)
+}
+
+// Any square that hasn't been recorded is unwalked.
+pub type Survey { pub readonly project: Project, pub readonly walked: Map<Square, Walked> = Map() }
+  claim every square, entry in @walked { entry.square == square }
+  claim every _, entry in @walked { entry.sherds.size == @project.styles.size }
+
+pub table Refusal   | message: Str {
+  out_of_range      | "east and north have to be within a billion squares of 0"
+  repeated          | "this square is listed twice"
+  wrong_style_count | "there has to be one count for each style"
+  too_many_sherds   | "a square can't have more than a billion sherds"
+  unseen_sherds     | "sherds were counted, so the visibility can't be 0"
+}
+
+pub fn Survey.new(take project: Project) -> Survey { Survey { project } }
+
+pub fn Survey.record(edit self, take entry: Walked) {
+  claim if succeeds { @walked.values() == (old @walked).values() + [old entry] }
+  claim if fails { identical(self, old self) }
+
+  if not entry.square.is_in_range() { fail Refusal.out_of_range }
+  if @walked.has(entry.square) { fail Refusal.repeated }
+  if entry.sherds.size != @project.styles.size { fail Refusal.wrong_style_count }
+  if Count.of(entry.total_sherds()) is none { fail Refusal.too_many_sherds }
+  if entry.visibility == 0 and entry.total_sherds() > 0 { fail Refusal.unseen_sherds }
+
+  @walked[entry.square] = entry
+}
+
+const square_metres_per_hectare = 10_000
+
+// Sherds per hectare of the ground that could be seen. It's rounded down, so it reaches a whole
+// number just when the exact density does.
+pub fn adjusted_density(sherds: Count, visibility: Percent, side: Metres) -> Int {
+  claim result >= 0
+  claim if visibility > 0 {
+    result * visibility * side * side
+      <= sherds * 1_000_000
+      < (result + 1) * visibility * side * side
+  }
+
+  if visibility == 0 { return 0 }
+  sherds * square_metres_per_hectare * 100 / (side * side * visibility)
+}
+
+pub proof fn poorer_visibility_never_lowers_density(
+  sherds: Count,
+  poorer: Percent,
+  better: Percent,
+  side: Metres,
+) {
+  require 0 < poorer <= better
+  claim adjusted_density(sherds, poorer, side) >= adjusted_density(sherds, better, side)
+}
+
+pub fn Walked.density(self, project: Project) -> Int {
+  adjusted_density(@total_sherds(), @visibility, project.square_side_metres)
+}
+
+pub fn Walked.is_core(self, project: Project) -> Bool {
+  @walls > 0 or @density(project) >= project.criteria.core_density
+}
+
+// Whether walking this square could still show that it's core: nobody has, or they saw too little.
+pub fn Survey.is_unresolved(self, square: Square) -> Bool {
+  claim if not @walked.has(square) { result }
+  claim if @walked.get(square) is some(entry) and entry.visibility == 0 and entry.walls == 0 {
+    result
+  }
+
+  entry = @walked.get(square) else return true
+  is_obscured = entry.visibility == 0 or entry.visibility < @project.criteria.min_visibility
+  is_obscured and not entry.is_core(@project)
+}
