@@ -1,0 +1,115 @@
+// One cluster of squares: what was found there, and whether that makes it a site.
+import ./dating { PeriodSupport, Pottery, lies_within, reaches }
+import ./project { Criteria, Project }
+import ./survey { Walked }
+
+pub table Class | label: Str {
+  site          | "site"
+  scatter       | "scatter"
+  isolated      | "isolated finds"
+}
+
+pub data Cluster {
+  class: Class,
+  // A cluster's squares are all core, or all thin.
+  is_core: Bool,
+  squares: List<Walked>,
+  // These three are raw counts, and `pottery` has an item for each of the project's styles.
+  sherds: Int,
+  walls: Int,
+  pottery: List<Pottery>,
+  // The periods that any of its sherds could be from, in the project's order.
+  periods: List<PeriodSupport>,
+}
+
+pub fn classify(
+  is_core: Bool,
+  squares: Size,
+  sherds: Size,
+  walls: Size,
+  criteria: Criteria,
+) -> Class {
+  has_enough_pottery = squares >= criteria.site_min_squares and sherds >= criteria.site_min_sherds
+  has_enough_walls = criteria.site_min_walls is some(needed) and walls >= needed
+  if is_core and (has_enough_pottery or has_enough_walls) { return :site }
+
+  if sherds + walls >= criteria.scatter_min_finds { :scatter } else { :isolated }
+}
+
+pub data Tally { squares: Size, sherds: Size, walls: Size }
+
+// A site that gains squares, sherds or walls is still a site.
+pub proof fn more_never_loses_a_site(before: Tally, after: Tally, criteria: Criteria) {
+  require before.squares <= after.squares,
+    before.sherds <= after.sherds,
+    before.walls <= after.walls
+  claim if classify(true, before.squares, before.sherds, before.walls, criteria) == :site {
+    classify(true, after.squares, after.sherds, after.walls, criteria) == :site
+  }
+}
+
+pub spec fn sherds_of(entry: Walked, style: Int) -> Int { entry.sherds.get(style) else 0 }
+
+// The cluster's totals are those of its squares.
+pub spec fn adds_up(cluster: Cluster, project: Project) -> Bool {
+  cluster.walls == cluster.squares.sum(entry => entry.walls)
+    and cluster.sherds == cluster.squares.sum(entry => entry.sherds.sum())
+    and cluster.pottery.size == project.styles.size
+    and every style, lot in cluster.pottery {
+      lot.style == project.styles[style]
+        and lot.sherds == cluster.squares.sum(entry => sherds_of(entry, style))
+    }
+}
+
+pub spec fn meets_site_criteria(cluster: Cluster, criteria: Criteria) -> Bool {
+  if not cluster.is_core { return false }
+  if criteria.site_min_walls is some(walls) and cluster.walls >= walls { return true }
+  cluster.squares.size >= criteria.site_min_squares and cluster.sherds >= criteria.site_min_sherds
+}
+
+pub spec fn is_classed_by(cluster: Cluster, criteria: Criteria) -> Bool {
+  is_small = cluster.sherds + cluster.walls < criteria.scatter_min_finds
+  match cluster.class {
+    :site => meets_site_criteria(cluster, criteria)
+    :scatter => not meets_site_criteria(cluster, criteria) and not is_small
+    :isolated => not meets_site_criteria(cluster, criteria) and is_small
+  }
+}
+
+// Each confirmed period has sherds of a style that reaches no other period.
+pub spec fn confirms_with_cause(cluster: Cluster, project: Project) -> Bool {
+  every found in cluster.periods {
+    if found.status == :confirmed {
+      any lot in cluster.pottery { lot.sherds > 0 and dates_only(lot, found.period, project) }
+    }
+  }
+}
+
+pub spec fn dates_only(lot: Pottery, name: Text, project: Project) -> Bool {
+  (any period in project.periods { period.name == name and lies_within(lot.style, period) })
+    and every period in project.periods {
+      if reaches(lot.style, period) { period.name == name }
+    }
+}
+
+pub fn Cluster.new(take squares: List<Walked>, is_core: Bool, project: Project) -> Cluster {
+  require every entry in squares { entry.sherds.size == project.styles.size }
+  claim result.squares == old squares and result.is_core == is_core
+  claim adds_up(result, project)
+  claim is_classed_by(result, project.criteria)
+  claim confirms_with_cause(result, project)
+
+  sherds = squares.sum(entry => entry.total_sherds())
+  walls = squares.sum(entry => entry.walls)
+  class = classify(is_core, squares.size, sherds, walls, project.criteria)
+  pottery = List.filled_by(project.styles.size, style => Pottery {
+    style: project.styles[style],
+    sherds: squares.sum(entry => entry.sherds[style]),
+  })
+
+  periods = project.periods.filter_map(
+    period => dating.support(period, pottery, project.criteria.period_min_sherds)
+  )
+
+  Cluster { class, is_core, squares, sherds, walls, pottery, periods }
+}

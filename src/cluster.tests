@@ -1,0 +1,36 @@
+import ./samples { at, criteria, project_with, walked }
+
+test "a site needs both its squares and its sherds" {
+  expect classify(true, 2, 12, 0, criteria) == :site
+  expect classify(true, 1, 500, 0, criteria) == :scatter
+  expect classify(true, 9, 11, 0, criteria) == :scatter
+}
+
+test "walls make a site with no pottery, if the project lets them" {
+  expect classify(true, 1, 0, 2, criteria) == :site
+  expect classify(true, 1, 0, 1, criteria) == :isolated
+  expect classify(true, 1, 0, 50, Criteria { ..criteria, site_min_walls: none }) == :scatter
+}
+
+test "a thin cluster is never a site" { expect classify(false, 900, 900, 0, criteria) == :scatter }
+
+test "sherds and walls both count toward a scatter" {
+  expect classify(true, 1, 3, 1, criteria) == :scatter
+  expect classify(true, 1, 3, 0, criteria) == :isolated
+}
+
+test "a cluster has its squares' raw counts, and dates them together" {
+  first = Walked { square: at(0, 0), visibility: 50, walls: 1, sherds: [2, 4] }
+  second = Walked { square: at(1, 0), visibility: 100, walls: 0, sherds: [1, 6] }
+  cluster = Cluster([first, second], true, project_with(criteria))
+  expect cluster.class == :site and cluster.sherds == 13 and cluster.walls == 1
+  expect cluster.pottery.map(lot => "{lot.style.name} {lot.sherds}") == ["fine 3", "wide 10"]
+  expect cluster.periods.map(found => "{found.period} {found.status.name}")
+    == ["early confirmed", "late possible"]
+}
+
+test "poor visibility raises a density, but not the sherds that make a site or confirm a period" {
+  squares = [walked(at(0, 0), 1, visibility: 1), walked(at(1, 0), 1, visibility: 1)]
+  cluster = Cluster(squares, true, project_with(criteria))
+  expect cluster.class == :isolated and cluster.periods[0].status == :possible
+}
