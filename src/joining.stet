@@ -9,9 +9,12 @@ pub spec fn is_in_one_piece(group: [Walked], rule: Neighbors) -> Bool {
   }
 }
 
+// The groups neither share a square nor touch.
 pub spec fn are_apart(first: [Walked], second: [Walked], rule: Neighbors) -> Bool {
   every a in first {
-    every b in second { not touches(a.square, b.square, rule) }
+    every b in second {
+      a.square != b.square and not touches(a.square, b.square, rule)
+    }
   }
 }
 
@@ -59,14 +62,18 @@ pub fn join(entries: Map<Square, Walked>, rule: Neighbors) -> List<List<Walked>>
 
 spec fn is_closed(group: [Walked], remaining: Map<Square, Walked>, rule: Neighbors) -> Bool {
   every entry in group {
-    every square, _ in remaining { not touches(entry.square, square, rule) }
+    every square, _ in remaining {
+      entry.square != square and not touches(entry.square, square, rule)
+    }
   }
 }
 
 // Each entry of `whole` is in `group` or in `rest`, and they hold nothing else.
 spec fn is_split(whole: Map<Square, Walked>, group: [Walked], rest: Map<Square, Walked>) -> Bool {
   (every square, entry in rest { whole.get(square) == entry })
-    and (every entry in group { whole.get(entry.square) == entry })
+    and (every entry in group {
+      whole.get(entry.square) == entry and not rest.has(entry.square)
+    })
     and every entry: Walked {
       group.count_of(entry) + rest.values().count_of(entry) == whole.values().count_of(entry)
     }

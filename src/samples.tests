@@ -48,3 +48,23 @@ pub fn survey_of(entries: [Walked], rules: Criteria = criteria) -> Survey {
   for entry in entries { survey.record(entry) }
   survey
 }
+
+// Reads a map whose bottom left square is (0,0). A digit is that many sherds in full view, `.` is
+// empty, `W` is two walls, `~` is empty but overgrown, and `?` is unwalked.
+pub fn mapped(rows: [Str], rules: Criteria = criteria) -> Survey {
+  var entries = List<Walked>()
+  for from_top, row in rows {
+    for east, mark in row.bytes {
+      square = at(east, rows.size - 1 - from_top)
+      match mark {
+        '?' => {}
+        '.' => entries.push(walked(square, 0))
+        '~' => entries.push(walked(square, 0, visibility: 10))
+        'W' => entries.push(walked(square, 0, walls: 2))
+        else => entries.push(walked(square, mark.to_digit(10) else panic("not a map's mark")))
+      }
+    }
+  }
+
+  survey_of(entries, rules)
+}

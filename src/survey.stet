@@ -80,7 +80,16 @@ pub fn Walked.density(self, project: Project) -> Int {
   adjusted_density(@total_sherds(), @visibility, project.square_side_metres)
 }
 
+// The same rule in exact arithmetic, with no division.
+pub spec fn counts_as_core(entry: Walked, project: Project) -> Bool {
+  side = project.square_side_metres
+  needed = project.criteria.core_density * side * side * entry.visibility
+  entry.walls > 0 or (entry.visibility > 0 and entry.sherds.sum() * 1_000_000 >= needed)
+}
+
 pub fn Walked.is_core(self, project: Project) -> Bool {
+  claim result == counts_as_core(self, project)
+
   @walls > 0 or @density(project) >= project.criteria.core_density
 }
 

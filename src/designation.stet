@@ -1,0 +1,94 @@
+// The library's answer: a survey's clusters.
+import ./cluster { Cluster, adds_up, confirms_with_cause, is_classed_by, sherds_of }
+import ./joining { are_apart, is_in_one_piece }
+import ./survey { Survey, Walked, counts_as_core }
+
+part proofs/designation
+
+pub data Designation {
+  // Core clusters come first and then thin ones, each in the order of their first squares.
+  clusters: List<Cluster>,
+}
+
+pub fn designate(survey: Survey) -> Designation {
+  // The clusters hold each record that has finds once, just as it was recorded, and nothing else.
+  claim is_permutation(members(result.clusters), with_finds(survey))
+  claim share_no_square(result.clusters)
+  claim keep_every_find(result.clusters, survey)
+  claim are_fully_joined(result.clusters, survey)
+  claim every found in result.clusters { is_sound(found, survey) }
+
+  clusters = clusters_of_kind(survey, is_core: true) + clusters_of_kind(survey, is_core: false)
+  prove is_permutation(members(clusters), with_finds(survey))
+  proof totals_follow(clusters, survey)
+  Designation { clusters }
+}
+
+fn clusters_of_kind(survey: Survey, is_core: Bool) -> List<Cluster> {
+  claim every entry: Walked {
+    is_of_kind = entry.has_finds() and counts_as_core(entry, survey.project) == is_core
+    members(result).count_of(entry)
+      == if is_of_kind { survey.walked.values().count_of(entry) } else { 0 }
+  }
+
+  claim share_no_square(result) and are_fully_joined(result, survey)
+  claim every found in result { found.is_core == is_core and is_sound(found, survey) }
+
+  project = survey.project
+  var entries = copy survey.walked
+  entries.retain((_, entry) => entry.has_finds() and entry.is_core(project) == is_core)
+  prove every square, entry in entries { survey.walked.get(square) == entry }
+
+  groups = joining.join(entries, project.criteria.neighbors)
+  clusters = groups.map(group => Cluster(group, is_core, project))
+  proof same_members(clusters, groups)
+  clusters
+}
+
+pub spec fn members(clusters: [Cluster]) -> [Walked] { clusters.flat_map(found => found.squares) }
+
+pub spec fn with_finds(survey: Survey) -> [Walked] {
+  survey.walked.values().filter(entry => entry.has_finds())
+}
+
+pub spec fn share_no_square(clusters: [Cluster]) -> Bool {
+  every i in 0..clusters.size {
+    every j in 0..i {
+      every a in clusters[j].squares {
+        every b in clusters[i].squares { a.square != b.square }
+      }
+    }
+  }
+}
+
+// The clusters' totals add up to the survey's, for walls and for each style.
+pub spec fn keep_every_find(clusters: [Cluster], survey: Survey) -> Bool {
+  entries = survey.walked.values()
+  clusters.sum(found => found.walls) == entries.sum(entry => entry.walls)
+    and every style in 0..survey.project.styles.size {
+      clusters.sum(found => found.pottery.get(style)?.sherds else 0)
+        == entries.sum(entry => sherds_of(entry, style))
+    }
+}
+
+// No two clusters of the same kind touch.
+pub spec fn are_fully_joined(clusters: [Cluster], survey: Survey) -> Bool {
+  every i in 0..clusters.size {
+    every j in 0..i {
+      if clusters[i].is_core == clusters[j].is_core {
+        are_apart(clusters[j].squares, clusters[i].squares, survey.project.criteria.neighbors)
+      }
+    }
+  }
+}
+
+pub spec fn is_sound(found: Cluster, survey: Survey) -> Bool {
+  project = survey.project
+  is_in_one_piece(found.squares, project.criteria.neighbors)
+    and (every entry in found.squares {
+      survey.walked.get(entry.square) == entry and counts_as_core(entry, project) == found.is_core
+    })
+    and adds_up(found, project)
+    and is_classed_by(found, project.criteria)
+    and confirms_with_cause(found, project)
+}
