@@ -1,7 +1,8 @@
 // One cluster of squares: what was found there, and whether that makes it a site.
 import ./dating { PeriodSupport, Pottery, lies_within, reaches }
+import ./grid { Square, touches }
 import ./project { Criteria, Project }
-import ./survey { Walked }
+import ./survey { Survey, Walked, is_unknown }
 
 pub table Class | label: Str {
   site          | "site"
@@ -20,6 +21,9 @@ pub data Cluster {
   pottery: List<Pottery>,
   // The periods that any of its sherds could be from, in the project's order.
   periods: List<PeriodSupport>,
+  // The unwalked and obscured squares that are in or beside it, in the grid's order. Until there
+  // are none, the cluster may be larger than it looks.
+  unresolved: List<Square>,
 }
 
 pub fn classify(
@@ -77,10 +81,14 @@ pub spec fn is_classed_by(cluster: Cluster, criteria: Criteria) -> Bool {
 }
 
 // Each confirmed period has sherds of a style that reaches no other period.
-pub spec fn confirms_with_cause(cluster: Cluster, project: Project) -> Bool {
-  every found in cluster.periods {
+pub spec fn confirms_with_cause(
+  periods: [PeriodSupport],
+  pottery: [Pottery],
+  project: Project,
+) -> Bool {
+  every found in periods {
     if found.status == :confirmed {
-      any lot in cluster.pottery { lot.sherds > 0 and dates_only(lot, found.period, project) }
+      any lot in pottery { lot.sherds > 0 and dates_only(lot, found.period, project) }
     }
   }
 }
@@ -92,13 +100,28 @@ pub spec fn dates_only(lot: Pottery, name: Text, project: Project) -> Bool {
     }
 }
 
-pub fn Cluster.new(take squares: List<Walked>, is_core: Bool, project: Project) -> Cluster {
-  require every entry in squares { entry.sherds.size == project.styles.size }
-  claim result.squares == old squares and result.is_core == is_core
-  claim adds_up(result, project)
-  claim is_classed_by(result, project.criteria)
-  claim confirms_with_cause(result, project)
+pub spec fn borders(squares: [Walked], square: Square, survey: Survey) -> Bool {
+  rule = survey.project.criteria.neighbors
+  any entry in squares {
+    entry.square == square or touches(entry.square, square, rule)
+  }
+}
 
+pub spec fn is_unknown_edge(edge: [Square], squares: [Walked], survey: Survey) -> Bool {
+  every square: Square {
+    edge.has(square) == (is_unknown(survey, square) and borders(squares, square, survey))
+  }
+}
+
+pub fn Cluster.new(take squares: List<Walked>, is_core: Bool, survey: Survey) -> Cluster {
+  require every entry in squares { entry.sherds.size == survey.project.styles.size }
+  claim result.squares == old squares and result.is_core == is_core
+  claim adds_up(result, survey.project)
+  claim is_classed_by(result, survey.project.criteria)
+  claim confirms_with_cause(result.periods, result.pottery, survey.project)
+  claim is_unknown_edge(result.unresolved, result.squares, survey)
+
+  project = survey.project
   sherds = squares.sum(entry => entry.total_sherds())
   walls = squares.sum(entry => entry.walls)
   class = classify(is_core, squares.size, sherds, walls, project.criteria)
@@ -107,9 +130,31 @@ pub fn Cluster.new(take squares: List<Walked>, is_core: Bool, project: Project) 
     sherds: squares.sum(entry => entry.sherds[style]),
   })
 
-  periods = project.periods.filter_map(
-    period => dating.support(period, pottery, project.criteria.period_min_sherds)
-  )
+  periods = supported_periods(pottery, project)
+  unresolved = unresolved_around(squares, survey)
 
-  Cluster { class, is_core, squares, sherds, walls, pottery, periods }
+  Cluster { class, is_core, squares, sherds, walls, pottery, periods, unresolved }
+}
+
+fn supported_periods(pottery: [Pottery], project: Project) -> List<PeriodSupport> {
+  claim confirms_with_cause(result, pottery, project)
+
+  min_sherds = project.criteria.period_min_sherds
+  project.periods.filter_map(period => dating.support(period, pottery, min_sherds))
+}
+
+fn unresolved_around(squares: [Walked], survey: Survey) -> List<Square> {
+  claim is_unknown_edge(result, squares, survey)
+
+  var found = Set<Square>()
+  for done, entry in squares {
+    invariant every square: Square {
+      found.has(square) == (is_unknown(survey, square) and borders(squares[..done], square, survey))
+    }
+
+    nearby = entry.square.neighbors(survey.project.criteria.neighbors) + [entry.square]
+    found.extend(nearby.filter(square => survey.is_unresolved(square)))
+  }
+
+  found.keys().sorted_by(square => square.sort_key())
 }

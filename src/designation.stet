@@ -1,5 +1,7 @@
 // The library's answer: a survey's clusters.
-import ./cluster { Cluster, adds_up, confirms_with_cause, is_classed_by, sherds_of }
+import ./cluster {
+  Cluster, adds_up, confirms_with_cause, is_classed_by, is_unknown_edge, sherds_of,
+}
 import ./joining { are_apart, is_in_one_piece }
 import ./survey { Survey, Walked, counts_as_core }
 
@@ -40,7 +42,7 @@ fn clusters_of_kind(survey: Survey, is_core: Bool) -> List<Cluster> {
   prove every square, entry in entries { survey.walked.get(square) == entry }
 
   groups = joining.join(entries, project.criteria.neighbors)
-  clusters = groups.map(group => Cluster(group, is_core, project))
+  clusters = groups.map(group => Cluster(group, is_core, survey))
   proof same_members(clusters, groups)
   clusters
 }
@@ -90,5 +92,6 @@ pub spec fn is_sound(found: Cluster, survey: Survey) -> Bool {
     })
     and adds_up(found, project)
     and is_classed_by(found, project.criteria)
-    and confirms_with_cause(found, project)
+    and confirms_with_cause(found.periods, found.pottery, project)
+    and is_unknown_edge(found.unresolved, found.squares, survey)
 }

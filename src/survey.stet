@@ -95,6 +95,7 @@ pub fn Walked.is_core(self, project: Project) -> Bool {
 
 // Whether walking this square could still show that it's core: nobody has, or they saw too little.
 pub fn Survey.is_unresolved(self, square: Square) -> Bool {
+  claim result == is_unknown(self, square)
   claim if not @walked.has(square) { result }
   claim if @walked.get(square) is some(entry) and entry.visibility == 0 and entry.walls == 0 {
     result
@@ -103,4 +104,10 @@ pub fn Survey.is_unresolved(self, square: Square) -> Bool {
   entry = @walked.get(square) else return true
   is_obscured = entry.visibility == 0 or entry.visibility < @project.criteria.min_visibility
   is_obscured and not entry.is_core(@project)
+}
+
+pub spec fn is_unknown(survey: Survey, square: Square) -> Bool {
+  entry = survey.walked.get(square) else return true
+  not counts_as_core(entry, survey.project)
+    and entry.visibility < max(survey.project.criteria.min_visibility, 1)
 }
