@@ -32,3 +32,6 @@ The spec leaves these open. Each says what the program does today.
 - Wall counts aren't adjusted for visibility, since walls stand above the ground cover.
 - A square with a visibility of 0 may have walls, but is refused if it has sherds.
 - A style that runs past a period into years that no period covers doesn't confirm it either.
+- A chain of unwalked squares that could join two sites may pass through core clusters that aren't
+  sites, but not through a third site. It may double back, so with a limit of 3 or more a link can
+  list a square in a dead end beside a shorter chain.

@@ -1,8 +1,9 @@
-// The library's answer: a survey's clusters.
+// The library's answer: a survey's clusters, and the unwalked ground that could join its sites.
 import ./cluster {
   Cluster, adds_up, confirms_with_cause, is_classed_by, is_unknown_edge, sherds_of,
 }
 import ./joining { are_apart, is_in_one_piece }
+import ./links { Link, find_links }
 import ./survey { Survey, Walked, counts_as_core }
 
 part proofs/designation
@@ -10,6 +11,7 @@ part proofs/designation
 pub data Designation {
   // Core clusters come first and then thin ones, each in the order of their first squares.
   clusters: List<Cluster>,
+  links: List<Link>,
 }
 
 pub fn designate(survey: Survey) -> Designation {
@@ -23,7 +25,8 @@ pub fn designate(survey: Survey) -> Designation {
   clusters = clusters_of_kind(survey, is_core: true) + clusters_of_kind(survey, is_core: false)
   prove is_permutation(members(clusters), with_finds(survey))
   proof totals_follow(clusters, survey)
-  Designation { clusters }
+  links = find_links(clusters, survey)
+  Designation { clusters, links }
 }
 
 fn clusters_of_kind(survey: Survey, is_core: Bool) -> List<Cluster> {

@@ -1,0 +1,46 @@
+import ./designation { designate }
+import ./project { Criteria }
+import ./samples { criteria, mapped }
+
+// Empty rows are added above and below, so that no chain can go around. The map starts at (0,1).
+fn links_in(rows: [Str], rules: Criteria = criteria) -> List<Text> {
+  border = ".".repeat(rows[0].size)
+  designate(mapped([border[..]] + rows + [border[..]], rules)).links.map(link => {
+    squares = link.squares.map(square => square.label()).join("")
+    "{link.first}-{link.second} by {link.fewest_squares}: {squares}"
+  })
+}
+
+test "an unwalked or overgrown square could join two sites, and an empty or thin one couldn't" {
+  expect links_in(["W?W"]) == ["0-1 by 1: (1,1)"]
+  expect links_in(["W~W"]) == ["0-1 by 1: (1,1)"]
+  expect links_in(["W.W"]).is_empty() and links_in(["W?1?W"]).is_empty()
+}
+
+test "a chain can be as long as the project's limit" {
+  expect links_in(["W??W"]) == ["0-1 by 2: (1,1)(2,1)"]
+  expect links_in(["W???W"]).is_empty()
+  expect links_in(["W???W"], Criteria { ..criteria, max_gap_squares: 3 })
+    == ["0-1 by 3: (1,1)(2,1)(3,1)"]
+}
+
+test "a chain crosses a core scatter of any width" {
+  expect links_in(["W?999?W"], Criteria { ..criteria, site_min_sherds: 100 })
+    == ["0-2 by 2: (1,1)(5,1)"]
+}
+
+test "a chain stops at a third site" {
+  expect links_in(["W?W?W"]) == ["0-1 by 1: (1,1)", "1-2 by 1: (3,1)"]
+}
+
+test "one square can join three sites" {
+  expect links_in([".W.", "W?W"]) == ["0-1 by 1: (1,1)", "0-2 by 1: (1,1)", "1-2 by 1: (1,1)"]
+}
+
+test "a longer way round is listed beside the shortest" {
+  expect links_in(["W??W", "W.WW", "W?W."]) == ["0-1 by 1: (1,1)(1,3)(2,3)"]
+}
+
+test "a site isn't linked to itself, or to a scatter" {
+  expect links_in(["WWW", "W?W"]).is_empty() and links_in(["W?9"]).is_empty()
+}
