@@ -1,0 +1,74 @@
+import ./dating { Style }
+import ./samples { at, criteria, project_with }
+
+const header = "east,north,visibility,walls,fine,wide\n"
+
+fn entries(text: Str) -> List<Walked> { read_survey(text, project_with(criteria)).walked.values() }
+
+fn refusal(text: Str) -> Text {
+  _ = entries(text) catch e { return e.text() }
+  "accepted"
+}
+
+test "columns are found by name, as a spreadsheet saves them" {
+  text = "\u{feff}wide, fine,notes,walls,visibility,north,east\r\n7, 3,\"looted, 1990\",1,80,-2,5\r\n,,,,,,\r\n"
+  expect entries(text) == [Walked { square: at(5, -2), visibility: 80, walls: 1, sherds: [3, 7] }]
+}
+
+test "a row of blanks is unwalked, and a row of zeros is empty" {
+  survey = read_survey(header + "0,0,,,,\n1,0,100,0,0,0\n", project_with(criteria))
+  expect survey.is_unresolved(at(0, 0)) and not survey.is_unresolved(at(1, 0))
+}
+
+test "a row that's partly blank is refused" {
+  expect refusal(header + "0,0,100,,,") == `line 2: "walls" is blank`
+  expect refusal(header + "0,0,100,0,3,") == `line 2: "wide" is blank`
+  expect refusal(header + "0,0,,,,4") == `line 2: "visibility" is blank`
+  expect refusal(header + "0,0,,0,0,0") == `line 2: "visibility" is blank`
+}
+
+test "a square is listed once, walked or not" {
+  expect refusal(header + "0,0,90,0,1,0\n\n0,0,90,0,1,0") == "line 4: this square is listed twice"
+  expect refusal(header + "0,0,,,,\n0,0,90,0,1,0") == "line 3: this square is listed twice"
+}
+
+test "a bad number is refused" {
+  expect refusal(header + "0,0,0.5,0,1,0") == `line 2: "visibility" has to be a whole number`
+  expect refusal(header + "0,0,101,0,1,0") == `line 2: "visibility" has to be from 0 to 100`
+  expect refusal(header + "0,0,90,0,-1,0") == `line 2: "fine" has to be from 0 to a billion`
+  expect refusal(header + "0,0,0,0,1,0")
+    == "line 2: sherds were counted, so the visibility can't be 0"
+}
+
+test "the header has to match the project" {
+  expect refusal("") == `line 1: the column "east" is missing`
+  expect refusal("east,north,visibility,walls,fine") == `line 1: the column "wide" is missing`
+  expect refusal("east,north,visibility,walls,fine,wide,Wide")
+    == `line 1: the column "Wide" isn't one of the project's styles`
+  expect refusal("east,north,visibility,walls,fine,wide, wide").starts_with("line 1: ")
+  expect refusal(header + "0,0,90,0,1,0,7").starts_with("line 2: ")
+}
+
+test "a style can't share a column with the walls" {
+  project = Project { ..project_with(criteria), styles: [Style { name: "walls" }] }
+  expect read_survey("east,north,visibility,walls", project) fails SheetError { line: 1, .. }
+}
+
+test "every count is read as it was written" (rows: List<(u8, u16, u16)>) {
+  written = List.filled_by(rows.size, east => Walked {
+    square: at(east, 0),
+    visibility: 50,
+    walls: rows[east].0,
+    sherds: [rows[east].1, rows[east].2],
+  })
+
+  lines = written.map(row => "{row.square.east},0,50,{row.walls},{row.sherds[0]},{row.sherds[1]}\n")
+  expect entries(header + lines.join("")) == written
+}
+
+test "a damaged sheet is read or refused, with no panic" (position: u8, damage: Text) {
+  var text = header + "0,0,90,0,1,0\n1,0,,,,\n"
+  text.insert(Int(position) % text.size, damage)
+  message = refusal(text)
+  expect message == "accepted" or message.starts_with("line ")
+}
