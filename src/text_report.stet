@@ -1,0 +1,94 @@
+// A designation as text, for people to read. Clusters are numbered from 1.
+import printf
+import ./cluster { Cluster }
+import ./dating { PeriodSupport }
+import ./designation { Designation }
+import ./grid { Square }
+import ./links { Link }
+import ./survey { Survey }
+
+pub fn render(designation: Designation, survey: Survey) -> Text {
+  var sections: List<Text> = [summary(designation.clusters, survey)]
+  for index, cluster in designation.clusters {
+    sections.push(
+      section("Cluster {index + 1}: {cluster.class.label}", cluster_rows(cluster, survey))
+    )
+  }
+
+  for link in designation.links {
+    sections.push(section(link_title(link), unresolved_rows(link.squares, survey)))
+  }
+
+  sections.join("\n")
+}
+
+fn summary(clusters: [Cluster], survey: Survey) -> Text {
+  squares = survey.walked.size.with_noun("square", "squares")
+  sherds = clusters.sum(cluster => cluster.sherds).with_noun("sherd", "sherds")
+  walls = clusters.sum(cluster => cluster.walls).with_noun("wall", "walls")
+  sites = clusters.count(cluster => cluster.class == :site).with_noun("site", "sites")
+  scatters = clusters.count(cluster => cluster.class == :scatter).with_noun("scatter", "scatters")
+  isolated = clusters.count(cluster => cluster.class == :isolated).with_noun("cluster", "clusters")
+
+  "{squares} walked, with {sherds} and {walls}\n{sites}, {scatters} and {isolated} of isolated finds\n"
+}
+
+fn cluster_rows(cluster: Cluster, survey: Survey) -> List<(Text, Text)> {
+  side = survey.project.square_side_metres
+  area = cluster.squares.size * side * side
+  squares = cluster.squares.map(entry => entry.square).sorted_by(square => square.sort_key())
+  styles = cluster.pottery.filter(lot => lot.sherds > 0).map(lot => "{lot.style.name} {lot.sherds}")
+
+  var rows: List<(Text, Text)> = [
+    ("Squares", labels(squares)),
+    ("Area", "{area} m²"),
+    ("Density", density_range(cluster, survey)),
+    ("Walls", "{cluster.walls}"),
+    ("Sherds", if styles.is_empty() { "0" } else { "{cluster.sherds} ({styles.join(", ")})" }),
+  ]
+  rows.extend(cluster.periods.map(period_row))
+  rows + unresolved_rows(cluster.unresolved, survey)
+}
+
+fn density_range(cluster: Cluster, survey: Survey) -> Text {
+  densities = cluster.squares.map(entry => entry.density(survey.project))
+  low = densities.min() else panic("a cluster has a square")
+  high = densities.max() else panic("a cluster has a square")
+  range = if low == high { "{low}" } else { "{low} to {high}" }
+  "{range} adjusted sherds per hectare ({if cluster.is_core { "core" } else { "thin" }})"
+}
+
+fn period_row(support: PeriodSupport) -> (Text, Text) {
+  evidence = "{support.diagnostic_sherds} diagnostic, {support.ambiguous_sherds} ambiguous"
+  heading = match support.status {
+    :confirmed => "Confirmed"
+    :possible => "Possible"
+  }
+
+  (heading, "{support.period} ({evidence})")
+}
+
+fn link_title(link: Link) -> Text {
+  fewest = link.fewest_squares.with_noun("square", "squares")
+  "Sites {link.first + 1} and {link.second + 1} could be joined by as few as {fewest}"
+}
+
+fn unresolved_rows(squares: [Square], survey: Survey) -> List<(Text, Text)> {
+  var rows: List<(Text, Text)> = [
+    ("Unwalked", labels(squares.filter(square => not survey.walked.has(square)))),
+    ("Obscured", labels(squares.filter(square => survey.walked.has(square)))),
+  ]
+  rows.retain(((_, listed)) => not listed.is_empty())
+  rows
+}
+
+fn labels(squares: [Square]) -> Text { squares.map(square => square.label()).join(" ") }
+
+fn section(title: Str, rows: [(Text, Text)]) -> Text {
+  var text = "{title}\n"
+  for (heading, value) in rows {
+    text.add("  {heading.pad_end(9)}  {printf.replace_control_chars(value)}\n")
+  }
+
+  text
+}
