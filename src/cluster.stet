@@ -136,6 +136,11 @@ pub fn Cluster.new(take squares: List<Walked>, is_core: Bool, survey: Survey) ->
   Cluster { class, is_core, squares, sherds, walls, pottery, periods, unresolved }
 }
 
+// In square metres.
+pub fn Cluster.area(self, project: Project) -> Int {
+  @squares.size * project.square_side_metres * project.square_side_metres
+}
+
 fn supported_periods(pottery: [Pottery], project: Project) -> List<PeriodSupport> {
   claim confirms_with_cause(result, pottery, project)
 

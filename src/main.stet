@@ -3,6 +3,7 @@ import cli
 import io
 import system
 import ./designation { designate }
+import ./json_report
 import ./project { Project }
 import ./sheet
 import ./survey { Survey }
@@ -12,6 +13,7 @@ import ./text_report
 data Options {
   project: cli.File,  // the criteria, periods and styles, as JSON
   squares: cli.File,  // the counts for each square, as CSV
+  json: Bool,         // print JSON in place of text
 }
 
 Options is cli.Cli { project as "PROJECT", squares as "SQUARES" }
@@ -42,7 +44,13 @@ fn load(options: Options) -> Survey {
 
 fn run(options: Options) {
   survey = load(options)
-  report = text_report.render(designate(survey), survey)
+  found = designate(survey)
+  report = if options.json {
+    json_report.render(found, survey)
+  } else {
+    text_report.render(found, survey)
+  }
+
   io.with_stdout(add => add(report)) catch e {
     fail Failure { trouble: :unwritten, message: "the output is incomplete: {e.text()}" }
   }

@@ -62,3 +62,10 @@ test "a reader that goes away ends the tool with 141" with scenarios {
     expect process.wait_for_exit(1m) == 141
   })
 }
+
+test "--json prints JSON" with scenarios {
+  with_example(() => {
+    report = run_command("--json project.json squares.csv").stdout
+    expect report.contains(`"walls":0,"total_sherds":32,"sherds":{"Wari":5,"Chimú":8,"plain":19}`)
+  })
+}

@@ -34,14 +34,12 @@ fn summary(clusters: [Cluster], survey: Survey) -> Text {
 }
 
 fn cluster_rows(cluster: Cluster, survey: Survey) -> List<(Text, Text)> {
-  side = survey.project.square_side_metres
-  area = cluster.squares.size * side * side
   squares = cluster.squares.map(entry => entry.square).sorted_by(square => square.sort_key())
   styles = cluster.pottery.filter(lot => lot.sherds > 0).map(lot => "{lot.style.name} {lot.sherds}")
 
   var rows: List<(Text, Text)> = [
     ("Squares", labels(squares)),
-    ("Area", "{area} m²"),
+    ("Area", "{cluster.area(survey.project)} m²"),
     ("Density", density_range(cluster, survey)),
     ("Walls", "{cluster.walls}"),
     ("Sherds", if styles.is_empty() { "0" } else { "{cluster.sherds} ({styles.join(", ")})" }),

@@ -1,0 +1,26 @@
+import ./designation { designate }
+import ./samples { mapped }
+
+fn report_on(rows: [Str]) -> Text {
+  survey = mapped(rows)
+  render(designate(survey), survey)
+}
+
+test "a cluster has its counts, periods, squares and unresolved neighbors" {
+  expect report_on(["?.", "7~", ".."])
+    == [
+      `{"clusters":[{"number":1,"class":"scatter","is_core":true,"area_square_metres":100,`,
+      `"walls":0,"total_sherds":7,"sherds":{"fine":7},`,
+      `"periods":[{"period":"early","status":"confirmed","diagnostic_sherds":7,"ambiguous_sherds":0}],`,
+      `"squares":[{"east":0,"north":1,"visibility":100,"walls":0,"sherds":{"fine":7},"adjusted_density":700}],`,
+      `"unresolved":[{"east":-1,"north":1,"reason":"unwalked"},{"east":1,"north":1,"reason":"obscured"},`,
+      `{"east":0,"north":2,"reason":"unwalked"}]}],"links":[]}`,
+      "\n",
+    ].join("")
+}
+
+test "a link names its sites by their numbers" {
+  expect report_on(["W?W"]).contains(
+    `"links":[{"sites":[1,2],"fewest_squares":1,"squares":[{"east":1,"north":0,"reason":"unwalked"}]}]`
+  )
+}
