@@ -1,0 +1,57 @@
+#!/usr/bin/env python3
+"""Runs the built program, $PROGRAM, on a whole valley, and checks that no find is lost or repeated."""
+import json
+import os
+import pathlib
+import random
+import subprocess
+
+PROJECT = pathlib.Path(__file__).parent.parent / "example" / "project.json"
+STYLES = [style["name"] for style in json.loads(PROJECT.read_text("utf-8"))["styles"]]
+
+
+def designate(rows, *options):
+    with open("squares.csv", "w", encoding="utf-8") as sheet:
+        print("east,north,visibility,walls", *STYLES, sep=",", file=sheet)
+        sheet.writelines(",".join(map(str, row)) + "\n" for row in rows)
+    command = [os.environ["PROGRAM"], *options, PROJECT, "squares.csv"]
+    return subprocess.run(command, check=True, stdout=subprocess.PIPE, encoding="utf-8").stdout
+
+
+def patchy_valley():
+    """100 km² in 20 m squares, a fifth of them unwalked."""
+    rng = random.Random(1)
+    rows = []
+    for north in range(500):
+        for east in range(500):
+            if rng.random() < 0.2:
+                continue
+            most = rng.choice([0, 0, 0, 1, 9])
+            sherds = [rng.randint(0, most) for _ in STYLES]
+            rows.append((east, north, rng.randint(1, 100), int(rng.random() < 0.01), *sherds))
+
+    report = json.loads(designate(rows, "--json"))
+    reported = []
+    for cluster in report["clusters"]:
+        for square in cluster["squares"]:
+            sherds = [square["sherds"].get(style, 0) for style in STYLES]
+            reported.append((square["east"], square["north"], square["visibility"], square["walls"], *sherds))
+
+    assert sorted(reported) == sorted(row for row in rows if any(row[3:]))
+    assert sum(cluster["walls"] for cluster in report["clusters"]) == sum(row[3] for row in rows)
+    for column, style in enumerate(STYLES, start=4):
+        total = sum(cluster["sherds"].get(style, 0) for cluster in report["clusters"])
+        assert total == sum(row[column] for row in rows)
+    assert report["links"]
+
+
+def one_huge_site():
+    """Every square has the most sherds that it may, and the least visibility."""
+    rows = [(east, north, 1, 0, 10**9, 0, 0, 0, 0) for north in range(500) for east in range(500)]
+    assert designate(rows).startswith(
+        "250,000 squares walked, with 250,000,000,000,000 sherds and 0 walls\n1 site, 0 scatters"
+    )
+
+
+patchy_valley()
+one_huge_site()
