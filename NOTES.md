@@ -35,3 +35,6 @@ The spec leaves these open. Each says what the program does today.
 - A chain of unwalked squares that could join two sites may pass through core clusters that aren't
   sites, but not through a third site. It may double back, so with a limit of 3 or more a link can
   list a square in a dead end beside a shorter chain.
+- Clusters are numbered from 1, core ones first, in the order of their southernmost (and then
+  westernmost) squares. Adding squares may renumber them.
+- In a sheet, a style can't be called east, north, visibility, walls or notes.
