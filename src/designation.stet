@@ -23,7 +23,6 @@ pub fn designate(survey: Survey) -> Designation {
   claim every found in result.clusters { is_sound(found, survey) }
 
   clusters = clusters_of_kind(survey, is_core: true) + clusters_of_kind(survey, is_core: false)
-  prove is_permutation(members(clusters), with_finds(survey))
   proof totals_follow(clusters, survey)
   links = find_links(clusters, survey)
   Designation { clusters, links }

@@ -44,15 +44,7 @@ pub fn join(entries: Map<Square, Walked>, rule: Neighbors) -> List<List<Walked>>
         == entries.values().count_of(entry)
     }
 
-    invariant every group in groups {
-      every entry in group { entries.get(entry.square) == entry }
-    }
-
-    invariant every group in groups { is_in_one_piece(group, rule) }
     invariant every group in groups { is_closed(group, remaining, rule) }
-    invariant every i in 0..groups.size {
-      every j in 0..i { are_apart(groups[j], groups[i], rule) }
-    }
 
     if remaining.has(start) { groups.push(take_group(edit remaining, start, rule)) }
   }

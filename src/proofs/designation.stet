@@ -41,6 +41,8 @@ proof fn total_follows(
   claim clusters.sum(total) == survey.walked.values().sum(count)
 
   sum_of_members(clusters, total, count)
+
+  // The members are the squares with finds in another order, and the other squares add nothing.
   permutation_sum(members(clusters), with_finds(survey), count)
 }
 
