@@ -1,5 +1,5 @@
 // One cluster of squares: what was found there, and whether that makes it a site.
-import ./dating { PeriodSupport, Pottery, lies_within, reaches }
+import ./dating { PeriodSupport, Pottery, has_sherds_from, is_support_for, lies_within, reaches }
 import ./grid { Square, touches }
 import ./project { Criteria, Project }
 import ./survey { Survey, Walked, is_unknown }
@@ -80,6 +80,18 @@ pub spec fn is_classed_by(cluster: Cluster, criteria: Criteria) -> Bool {
   }
 }
 
+// These are all the periods that a sherd could be from, in the project's order, and no others.
+pub spec fn lists_each_period(
+  periods: [PeriodSupport],
+  pottery: [Pottery],
+  project: Project,
+) -> Bool {
+  reached = project.periods.filter(period => has_sherds_from(pottery, period))
+  periods.size == reached.size and every at, found in periods {
+    is_support_for(found, reached[at], pottery, project.criteria.period_min_sherds)
+  }
+}
+
 // Each confirmed period has sherds of a style that reaches no other period.
 pub spec fn confirms_with_cause(
   periods: [PeriodSupport],
@@ -118,6 +130,7 @@ pub fn Cluster.new(take squares: List<Walked>, is_core: Bool, survey: Survey) ->
   claim result.squares == old squares and result.is_core == is_core
   claim adds_up(result, survey.project)
   claim is_classed_by(result, survey.project.criteria)
+  claim lists_each_period(result.periods, result.pottery, survey.project)
   claim confirms_with_cause(result.periods, result.pottery, survey.project)
   claim is_unknown_edge(result.unresolved, result.squares, survey)
 
@@ -142,6 +155,7 @@ pub fn Cluster.area(self, project: Project) -> Int {
 }
 
 fn supported_periods(pottery: [Pottery], project: Project) -> List<PeriodSupport> {
+  claim lists_each_period(result, pottery, project)
   claim confirms_with_cause(result, pottery, project)
 
   min_sherds = project.criteria.period_min_sherds

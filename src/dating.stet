@@ -44,12 +44,35 @@ pub spec fn lies_within(style: Style, period: Period) -> Bool {
   style.years is some(years) and years.from >= period.years.from and years.to <= period.years.to
 }
 
+pub spec fn runs_past(style: Style, period: Period) -> Bool {
+  reaches(style, period) and not lies_within(style, period)
+}
+
+pub spec fn has_sherds_from(pottery: [Pottery], period: Period) -> Bool {
+  any lot in pottery { lot.sherds > 0 and reaches(lot.style, period) }
+}
+
+// `found` has the period's own counts, and is confirmed just when enough of them are diagnostic.
+pub spec fn is_support_for(
+  found: PeriodSupport,
+  period: Period,
+  pottery: [Pottery],
+  min_sherds: Int,
+) -> Bool {
+  diagnostic = pottery.sum(lot => if lies_within(lot.style, period) { lot.sherds } else { 0 })
+  ambiguous = pottery.sum(lot => if runs_past(lot.style, period) { lot.sherds } else { 0 })
+  found.period == period.name
+    and found.diagnostic_sherds == diagnostic
+    and found.ambiguous_sherds == ambiguous
+    and (found.status == :confirmed) == (diagnostic >= min_sherds)
+}
+
 // Returns none if no sherd could be from the period. It takes `min_sherds` diagnostic sherds to
 // confirm it, and ambiguous ones never make up a shortfall.
 pub fn support(period: Period, pottery: [Pottery], min_sherds: Int) -> PeriodSupport? {
   require min_sherds >= 1
-  claim (result is not none) == any lot in pottery { lot.sherds > 0 and reaches(lot.style, period) }
-  claim if result is some(found) { found.period == period.name }
+  claim (result is not none) == has_sherds_from(pottery, period)
+  claim if result is some(found) { is_support_for(found, period, pottery, min_sherds) }
   claim (result is some(found) and found.status == :confirmed)
     == (pottery.sum(lot => if lies_within(lot.style, period) { lot.sherds } else { 0 })
       >= min_sherds)

@@ -28,6 +28,26 @@ test "wide styles don't confirm the period that they share, or make up a shortfa
   }
 }
 
+test "each style adds to a period's diagnostic or ambiguous sherds, or to neither" {
+  pottery = [
+    lot(200, 700, 1),
+    lot(600, 700, 2),
+    lot(900, 1470, 4),
+    lot(1000, 1470, 8),
+    lot(700, 1000, 16),
+    lot(200, 1470, 32),
+    lot(500, 900, 0),
+  ]
+  expect support(middle, pottery, 18) == PeriodSupport {
+    period: "Middle Horizon",
+    status: :confirmed,
+    diagnostic_sherds: 18,
+    ambiguous_sherds: 37,
+  }
+
+  expect support(middle, pottery, 19)?.status == :possible
+}
+
 test "a style that ends as a period begins, has no date or wasn't found says nothing" {
   expect status([lot(200, 600, 9), lot(1000, 1470, 9)]) is none
   expect status([Pottery { style: Style { name: "plain" }, sherds: 9 }]) is none

@@ -1,6 +1,7 @@
 // The library's answer: a survey's clusters, and the unwalked ground that could join its sites.
 import ./cluster {
-  Cluster, adds_up, confirms_with_cause, is_classed_by, is_unknown_edge, sherds_of,
+  Cluster, adds_up, confirms_with_cause, is_classed_by, is_unknown_edge, lists_each_period,
+  sherds_of,
 }
 import ./joining { are_apart, is_in_one_piece }
 import ./links { Link, find_links }
@@ -94,6 +95,7 @@ pub spec fn is_sound(found: Cluster, survey: Survey) -> Bool {
     })
     and adds_up(found, project)
     and is_classed_by(found, project.criteria)
+    and lists_each_period(found.periods, found.pottery, project)
     and confirms_with_cause(found.periods, found.pottery, project)
     and is_unknown_edge(found.unresolved, found.squares, survey)
 }
