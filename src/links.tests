@@ -1,6 +1,6 @@
 import ./designation { designate }
 import ./project { Criteria }
-import ./samples { criteria, mapped }
+import ./samples { at, criteria, mapped, survey_of, walked }
 
 // Empty rows are added above and below, so that no chain can go around. The map starts at (0,1).
 fn links_in(rows: [Str], rules: Criteria = criteria) -> List<Text> {
@@ -22,6 +22,39 @@ test "a chain can be as long as the project's limit" {
   expect links_in(["W???W"]).is_empty()
   expect links_in(["W???W"], Criteria { ..criteria, max_gap_squares: 3 })
     == ["0-1 by 3: (1,1)(2,1)(3,1)"]
+}
+
+test "every limit allows a chain of just that length" {
+  limit = each(1..=100)
+  rules = Criteria { ..criteria, max_gap_squares: limit }
+  squares = List.filled_by(limit, index => "({index + 1},1)").join("")
+  expect links_in(["W{"?".repeat(limit)}W"], rules) == ["0-1 by {limit}: {squares}"]
+  expect links_in(["W{"?".repeat(limit + 1)}W"], rules).is_empty()
+}
+
+test "in open ground, the longest chains may take any direct route" {
+  sites = [walked(at(-30, -20), 0, walls: 2), walked(at(30, 21), 0, walls: 2)]
+  links = designate(survey_of(sites, Criteria { ..criteria, max_gap_squares: 100 })).links
+  rectangle = List.filled_by(61 * 42, index => at(index % 61 - 30, index / 61 - 20))
+  between = rectangle[1..rectangle.size - 1]
+  expect links == [Link { first: 0, second: 1, fewest_squares: 100, squares: between }]
+}
+
+test "a long chain winds through obscured squares and several core scatters" {
+  rows = [
+    ".W?9~?.",
+    ".....9.",
+    ".W~?9?.",
+  ]
+  expect links_in(rows, Criteria { ..criteria, max_gap_squares: 5 }).is_empty()
+  expect links_in(rows, Criteria { ..criteria, max_gap_squares: 6 })
+    == ["0-3 by 6: (2,1)(3,1)(5,1)(2,3)(4,3)(5,3)"]
+}
+
+test "a chain may double back from a dead end, if the limit leaves room" {
+  rows = ["..?..", ".W?W."]
+  expect links_in(rows) == ["0-1 by 1: (2,1)"]
+  expect links_in(rows, Criteria { ..criteria, max_gap_squares: 3 }) == ["0-1 by 1: (2,1)(2,2)"]
 }
 
 test "a chain crosses a core scatter of any width" {

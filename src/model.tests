@@ -24,7 +24,10 @@ table Ground | visibility: Int | walls: Int | fine: Int | wide: Int {
   ruin       | 100             | 2          | 3         | 0
 }
 
-type Gap = Int where 1 <= it <= 3
+// That's enough to cross the valley from corner to corner. links.tests tries the longer limits.
+const max_gap = 8
+
+type Gap = Int where 1 <= it <= max_gap
 
 data Valley { ground: List<Ground>, rules: Criteria }
 
@@ -77,10 +80,14 @@ fn Valley.is_near(self, square: Square, squares: [Square]) -> Bool {
   )
 }
 
+// A chain that leaves the valley has to come back, so it can't go further out than this.
+const margin = (max_gap + 1) / 2
+const region_width = width + 2 * margin
+
 // Every square that a chain could use, in the grid's order.
-const region: List<Square> = List.filled_by((width + 4) * (height + 4), index => Square {
-  east: index % (width + 4) - 2,
-  north: index / (width + 4) - 2,
+const region: List<Square> = List.filled_by(region_width * (height + 2 * margin), index => Square {
+  east: index % region_width - margin,
+  north: index / region_width - margin,
 })
 
 // Adds neighbors from `allowed` until there are no more.
