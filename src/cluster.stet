@@ -177,3 +177,13 @@ fn unresolved_around(squares: [Walked], survey: Survey) -> List<Square> {
 
   found.keys().sorted_by(square => square.sort_key())
 }
+
+pub spec fn share_no_square(clusters: [Cluster]) -> Bool {
+  every i in 0..clusters.size {
+    every j in 0..i {
+      every a in clusters[j].squares {
+        every b in clusters[i].squares { a.square != b.square }
+      }
+    }
+  }
+}

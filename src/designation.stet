@@ -18,7 +18,7 @@ pub data Designation {
 pub fn designate(survey: Survey) -> Designation {
   // The clusters hold each record that has finds once, just as it was recorded, and nothing else.
   claim is_permutation(members(result.clusters), with_finds(survey))
-  claim share_no_square(result.clusters)
+  claim cluster.share_no_square(result.clusters)
   claim keep_every_find(result.clusters, survey)
   claim are_fully_joined(result.clusters, survey)
   claim every found in result.clusters { is_sound(found, survey) }
@@ -36,7 +36,7 @@ fn clusters_of_kind(survey: Survey, is_core: Bool) -> List<Cluster> {
       == if is_of_kind { survey.walked.values().count_of(entry) } else { 0 }
   }
 
-  claim share_no_square(result) and are_fully_joined(result, survey)
+  claim cluster.share_no_square(result) and are_fully_joined(result, survey)
   claim every found in result { found.is_core == is_core and is_sound(found, survey) }
 
   project = survey.project
@@ -54,16 +54,6 @@ pub spec fn members(clusters: [Cluster]) -> [Walked] { clusters.flat_map(found =
 
 pub spec fn with_finds(survey: Survey) -> [Walked] {
   survey.walked.values().filter(entry => entry.has_finds())
-}
-
-pub spec fn share_no_square(clusters: [Cluster]) -> Bool {
-  every i in 0..clusters.size {
-    every j in 0..i {
-      every a in clusters[j].squares {
-        every b in clusters[i].squares { a.square != b.square }
-      }
-    }
-  }
 }
 
 // The clusters' totals add up to the survey's, for walls and for each style.
