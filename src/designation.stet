@@ -4,7 +4,7 @@ import ./cluster {
   sherds_of,
 }
 import ./joining { are_apart, is_in_one_piece }
-import ./links { Link, find_links }
+import ./links { Link, are_in_order, find_links, show_every_chain, shows_only_chains }
 import ./survey { Survey, Walked, counts_as_core }
 
 part proofs/designation
@@ -22,6 +22,9 @@ pub fn designate(survey: Survey) -> Designation {
   claim keep_every_find(result.clusters, survey)
   claim are_fully_joined(result.clusters, survey)
   claim every found in result.clusters { is_sound(found, survey) }
+  claim show_every_chain(result.links, result.clusters, survey)
+  claim every link in result.links { shows_only_chains(link, result.clusters, survey) }
+  claim are_in_order(result.links)
 
   clusters = clusters_of_kind(survey, is_core: true) + clusters_of_kind(survey, is_core: false)
   proof totals_follow(clusters, survey)

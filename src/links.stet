@@ -7,7 +7,7 @@ import ./cluster { Cluster, is_unknown_edge, share_no_square }
 import ./grid { Square, touches }
 import ./survey { Survey, is_unknown }
 
-part proofs/search
+part proofs/search, proofs/chains, proofs/pairing
 
 pub data Link {
   // The two sites' positions in the list of clusters, with the lower one first.
@@ -22,71 +22,153 @@ pub data Link {
 // A chain of `length` squares, counting its last, leads from `site` to some square.
 data Approach { site: Size, length: Int }
 
-pub spec fn is_crossable(cluster: Cluster) -> Bool { cluster.is_core and cluster.class != :site }
-
-// Both squares are unwalked or obscured, and a chain can go from one straight to the other.
-pub spec fn is_step(from: Square, to: Square, clusters: [Cluster], survey: Survey) -> Bool {
-  is_bridged = any cluster in clusters {
-    is_crossable(cluster) and cluster.unresolved.has(from) and cluster.unresolved.has(to)
-  }
-
-  is_unknown(survey, from)
-    and is_unknown(survey, to)
-    and (touches(from, to, survey.project.criteria.neighbors) or is_bridged)
-}
-
-// Each cluster lists the unknown squares around it, and none of a core cluster's own are unknown.
-pub spec fn have_true_edges(clusters: [Cluster], survey: Survey) -> Bool {
-  every cluster in clusters {
-    is_unknown_edge(cluster.unresolved, cluster.squares, survey)
-      and every entry in cluster.squares {
-        not (cluster.is_core and is_unknown(survey, entry.square))
-      }
-  }
-}
+type Approaches = Map<Square, List<Approach>>
+type LinksByPair = Map<(Size, Size), Link>
 
 pub fn find_links(clusters: [Cluster], survey: Survey) -> List<Link> {
   proved require share_no_square(clusters), have_true_edges(clusters, survey)
+  claim show_every_chain(result, clusters, survey)
+  claim every link in result { shows_only_chains(link, clusters, survey) }
+  claim are_in_order(result)
 
-  var links = Map<(Size, Size), Link>()
-  for square, approaches in find_approaches(clusters, survey) {
-    for at, second in approaches {
-      for first in approaches[..at] {
-        length = first.length + second.length - 1  // Both of them count this square.
-        if length > survey.project.criteria.max_gap_squares { continue }
-
-        edit link = links.get_or_insert((first.site, second.site), Link {
-          first: first.site,
-          second: second.site,
-          fewest_squares: length,
-          squares: [],
-        })
-
-        link.fewest_squares = min(link.fewest_squares, length)
-        link.squares.push(square)
-      }
+  approaches = find_approaches(clusters, survey)
+  var links = LinksByPair()
+  for square, nearby in approaches {
+    invariant are_real(links, clusters, survey)
+    invariant every done, others in approaches {
+      _rest.has(done) or has_pairs(links, done, others, others.size, survey)
     }
+
+    link_pairs(edit links, square, nearby, proof_only(clusters), survey)
   }
 
-  var found = links.values().sorted_by(link => (link.first, link.second))
-  for edit link in found { link.squares.sort_by(square => square.sort_key()) }
+  proof every_chain_is_listed(links, approaches, clusters, survey)
+  found = in_order(links)
+  proof order_changes_nothing(found, links, clusters, survey)
   found
 }
 
+fn in_order(links: LinksByPair) -> List<Link> {
+  proved require every pair, link in links { pair == (link.first, link.second) }
+  claim are_same_links(result, links)
+  claim are_in_order(result)
+
+  var found = links.values().sorted_by(link => (link.first, link.second))
+  spec before = found
+  prove are_in_order(before)
+  prove are_same_links(before, links)
+  for edit link in found {
+    invariant found.size == before.size
+    invariant every index in 0..found.size { is_same_link(found[index], before[index]) }
+
+    link.squares.sort_by(square => square.sort_key())
+  }
+
+  found
+}
+
+// Adds the square to the link of each two sites that a chain through it could join.
+fn link_pairs(
+  edit links: LinksByPair,
+  square: Square,
+  nearby: [Approach],
+  clusters: ProofOnly<List<Cluster>>,
+  survey: Survey,
+) {
+  proved require are_real(links, clusters, survey),
+    all_lead_to(square, nearby, clusters.size, clusters, survey)
+  claim are_real(links, clusters, survey)
+  claim keeps_listing(old links, links)
+  claim has_pairs(links, square, nearby, nearby.size, survey)
+
+  for at, second in nearby {
+    invariant are_real(links, clusters, survey)
+    invariant keeps_listing(old links, links)
+    invariant has_pairs(links, square, nearby, at, survey)
+
+    for done, first in nearby[..at] {
+      invariant are_real(links, clusters, survey)
+      invariant keeps_listing(old links, links)
+      invariant has_pairs(links, square, nearby, at, survey)
+      invariant every earlier in 0..done {
+        has_pair(links, square, nearby[earlier], second, survey)
+      }
+
+      length = first.length + second.length - 1  // Both of them count this square.
+      if length > survey.project.criteria.max_gap_squares { continue }
+
+      spec before = links
+      add_to_link(edit links, first.site, second.site, square, length)
+      proof approaches_meet(first, second, square, clusters, survey)
+      proof stay_real(before, links, first.site, second.site, square, length, clusters, survey)
+    }
+  }
+}
+
+fn add_to_link(edit links: LinksByPair, first: Size, second: Size, square: Square, length: Int) {
+  proved require every pair, link in links { pair == (link.first, link.second) }
+  claim is_added(old links, links, first, second, square, length)
+  claim keeps_listing(old links, links)
+  claim lists(links, first, second, square, length)
+
+  edit link = links.get_or_insert((first, second), Link {
+    first,
+    second,
+    fewest_squares: length,
+    squares: [],
+  })
+
+  link.fewest_squares = min(link.fewest_squares, length)
+  link.squares.push(square)
+}
+
 // For each square, the sites that are within reach of it, in order.
-fn find_approaches(clusters: [Cluster], survey: Survey) -> Map<Square, List<Approach>> {
+fn find_approaches(clusters: [Cluster], survey: Survey) -> Approaches {
   proved require share_no_square(clusters), have_true_edges(clusters, survey)
+  claim every square, nearby in result {
+    all_lead_to(square, nearby, clusters.size, clusters, survey)
+  }
+
+  claim has_approaches(result, clusters.size, clusters, survey)
 
   crossable = crossable_squares(clusters)
-  var approaches = Map<Square, List<Approach>>()
+  var approaches = Approaches()
   for site, cluster in clusters {
-    if cluster.class != :site { continue }
-    for square, length in chain_lengths(cluster, clusters, crossable, survey) {
-      approaches.get_or_insert(square, []).push(Approach { site, length })
+    invariant every square, nearby in approaches {
+      all_lead_to(square, nearby, site, clusters, survey)
     }
+
+    invariant has_approaches(approaches, site, clusters, survey)
+
+    if cluster.class != :site { continue }
+
+    spec before = approaches
+    lengths = chain_lengths(cluster, clusters, crossable, survey)
+    add_approaches(edit approaches, site, lengths)
+    proof site_is_done(before, approaches, site, lengths, clusters, survey)
   }
 
   approaches
+}
+
+fn add_approaches(edit approaches: Approaches, site: Size, lengths: Map<Square, Int>) {
+  claim every square: Square {
+    gains(old approaches, approaches, square, site, lengths.get(square))
+  }
+
+  for square, length in lengths {
+    invariant every other: Square {
+      gains(
+        old approaches,
+        approaches,
+        other,
+        site,
+        if _rest.has(other) { none } else { lengths.get(other) },
+      )
+    }
+
+    approaches.get_or_insert(square, []).push(Approach { site, length })
+  }
 }
 
 // The cluster of each core square that isn't in a site.
@@ -209,4 +291,121 @@ fn add_new(edit lengths: Map<Square, Int>, squares: [Square], length: Int) -> Li
   }
 
   added
+}
+
+pub spec fn is_crossable(cluster: Cluster) -> Bool { cluster.is_core and cluster.class != :site }
+
+// Both squares are unwalked or obscured, and a chain can go from one straight to the other.
+pub spec fn is_step(from: Square, to: Square, clusters: [Cluster], survey: Survey) -> Bool {
+  is_bridged = any cluster in clusters {
+    is_crossable(cluster) and cluster.unresolved.has(from) and cluster.unresolved.has(to)
+  }
+
+  is_unknown(survey, from)
+    and is_unknown(survey, to)
+    and (touches(from, to, survey.project.criteria.neighbors) or is_bridged)
+}
+
+// The chain starts beside the site, and goes on a step at a time.
+pub spec fn starts_from(
+  chain: [Square],
+  site: Cluster,
+  clusters: [Cluster],
+  survey: Survey,
+) -> Bool {
+  chain.size > 0
+    and site.unresolved.has(chain[0])
+    and every at in 1..chain.size { is_step(chain[at - 1], chain[at], clusters, survey) }
+}
+
+pub spec fn are_two_sites(first: Int, second: Int, clusters: [Cluster]) -> Bool {
+  0 <= first < second < clusters.size
+    and clusters[first].class == :site
+    and clusters[second].class == :site
+}
+
+// The chain leads from one site to another, and is within the project's limit.
+pub spec fn could_join(
+  chain: [Square],
+  first: Int,
+  second: Int,
+  clusters: [Cluster],
+  survey: Survey,
+) -> Bool {
+  are_two_sites(first, second, clusters)
+    and starts_from(chain, clusters[first], clusters, survey)
+    and clusters[second].unresolved.has(chain[chain.size - 1])
+    and chain.size <= survey.project.criteria.max_gap_squares
+}
+
+// No chain goes unreported: its sites' link has all of its squares, and doesn't overstate the gap.
+pub spec fn show_every_chain(links: [Link], clusters: [Cluster], survey: Survey) -> Bool {
+  every first: Size {
+    every second: Size {
+      every chain: List<Square> {
+        if could_join(chain, first, second, clusters, survey) {
+          any link in links {
+            link.first == first and link.second == second and shows(link, chain)
+          }
+        }
+      }
+    }
+  }
+}
+
+pub spec fn shows(link: Link, chain: [Square]) -> Bool {
+  link.fewest_squares <= chain.size and every square in chain { link.squares.has(square) }
+}
+
+// There's no false alarm: some chain is as short as the link says, and each square is on a chain.
+pub spec fn shows_only_chains(link: Link, clusters: [Cluster], survey: Survey) -> Bool {
+  is_chain_length(link.fewest_squares, link.first, link.second, clusters, survey)
+    and every square in link.squares {
+      is_on_chain(square, link.first, link.second, clusters, survey)
+    }
+}
+
+pub spec fn is_chain_length(
+  length: Int,
+  first: Int,
+  second: Int,
+  clusters: [Cluster],
+  survey: Survey,
+) -> Bool {
+  opaque
+  any chain: List<Square> {
+    could_join(chain, first, second, clusters, survey) and chain.size == length
+  }
+}
+
+pub spec fn is_on_chain(
+  square: Square,
+  first: Int,
+  second: Int,
+  clusters: [Cluster],
+  survey: Survey,
+) -> Bool {
+  opaque
+  any chain: List<Square> {
+    could_join(chain, first, second, clusters, survey) and chain.has(square)
+  }
+}
+
+// The links are in the order of their sites, so no two sites have a second link.
+pub spec fn are_in_order(links: [Link]) -> Bool {
+  every j in 0..links.size {
+    every i in 0..j {
+      (links[i].first, links[i].second) < (links[j].first, links[j].second)
+    }
+  }
+}
+
+// Each cluster lists the unknown squares around it, and none of a core cluster's own are unknown.
+pub spec fn have_true_edges(clusters: [Cluster], survey: Survey) -> Bool {
+  every cluster in clusters {
+    is_unknown_edge(cluster.unresolved, cluster.squares, survey)
+      and every entry in cluster.squares {
+        not (cluster.is_core and is_unknown(survey, entry.square))
+      }
+  }
 }
