@@ -1,12 +1,12 @@
 // A designation as JSON, for a GIS or another program. Clusters are numbered as in the text report.
 import json { Json }
-import ./cluster { Class, Cluster }
+import ./cluster { Class, Cluster, sherds_of }
 import ./dating { PeriodSupport }
 import ./designation { Designation }
 import ./grid { Square }
 import ./links { Link }
 import ./project { Project }
-import ./survey { Survey, Walked }
+import ./survey { Survey, Walked, is_density_of }
 
 data Report is Json { clusters: List<ClusterView>, links: List<LinkView> }
 
@@ -37,16 +37,29 @@ data UnresolvedView { east: Int, north: Int, reason: Reason }
 type Reason = unwalked | obscured
 
 pub fn render(designation: Designation, survey: Survey) -> Text {
+  // Whoever reads this JSON gets the designation, with nothing changed, added or left out.
+  claim any report: Report {
+    json.means(result, report) and shows_all(report, designation, survey)
+  }
+
+  json.encode(report_view(designation, survey)) + "\n"
+}
+
+fn report_view(designation: Designation, survey: Survey) -> Report {
+  claim shows_all(result, designation, survey)
+
   var clusters = List<ClusterView>()
   for index, cluster in designation.clusters {
     clusters.push(cluster_view(index + 1, cluster, survey))
   }
 
-  links = designation.links.map(link => link_view(link, survey))
-  json.encode(Report { clusters, links }) + "\n"
+  Report { clusters, links: designation.links.map(link => link_view(link, survey)) }
 }
 
 fn cluster_view(number: Int, cluster: Cluster, survey: Survey) -> ClusterView {
+  require cluster.pottery.size == survey.project.styles.size
+  claim result.number == number and shows_cluster(result, cluster, survey)
+
   ClusterView {
     number,
     class: cluster.class,
@@ -56,14 +69,21 @@ fn cluster_view(number: Int, cluster: Cluster, survey: Survey) -> ClusterView {
     total_sherds: cluster.sherds,
     sherds: by_style(survey.project, style => cluster.pottery[style].sherds),
     periods: cluster.periods,
-    squares: cluster.squares
-      .sorted_by(entry => entry.square.sort_key())
-      .map(entry => square_view(entry, survey.project)),
+    squares: squares_in_order(cluster).map(entry => square_view(entry, survey.project)),
     unresolved: cluster.unresolved.map(square => unresolved_view(square, survey)),
   }
 }
 
+fn squares_in_order(cluster: Cluster) -> List<Walked> {
+  claim is_permutation(result, cluster.squares)
+
+  cluster.squares.sorted_by(entry => entry.square.sort_key())
+}
+
 fn square_view(entry: Walked, project: Project) -> SquareView {
+  require entry.sherds.size == project.styles.size
+  claim shows_square(result, entry, project)
+
   SquareView {
     east: entry.square.east,
     north: entry.square.north,
@@ -76,6 +96,8 @@ fn square_view(entry: Walked, project: Project) -> SquareView {
 
 // Leaves out the styles that weren't found.
 fn by_style(project: Project, count_of: fn(Int) -> Int) -> Map<Text, Int> {
+  claim shows_counts(result, project, count_of)
+
   var counts = Map<Text, Int>()
   for index, style in project.styles {
     count = count_of(index)
@@ -86,6 +108,8 @@ fn by_style(project: Project, count_of: fn(Int) -> Int) -> Map<Text, Int> {
 }
 
 fn link_view(link: Link, survey: Survey) -> LinkView {
+  claim shows_link(result, link, survey)
+
   LinkView {
     sites: [link.first + 1, link.second + 1],
     fewest_squares: link.fewest_squares,
@@ -96,4 +120,68 @@ fn link_view(link: Link, survey: Survey) -> LinkView {
 fn unresolved_view(square: Square, survey: Survey) -> UnresolvedView {
   reason: Reason = if survey.walked.has(square) { :obscured } else { :unwalked }
   UnresolvedView { east: square.east, north: square.north, reason }
+}
+
+spec fn shows_all(report: Report, designation: Designation, survey: Survey) -> Bool {
+  report.clusters.size == designation.clusters.size
+    and report.links.size == designation.links.size
+    and (every at, view in report.clusters {
+      view.number == at + 1 and shows_cluster(view, designation.clusters[at], survey)
+    })
+    and every at, view in report.links { shows_link(view, designation.links[at], survey) }
+}
+
+spec fn shows_cluster(view: ClusterView, cluster: Cluster, survey: Survey) -> Bool {
+  project = survey.project
+  in_order = squares_in_order(cluster)
+  view.class == cluster.class
+    and view.is_core == cluster.is_core
+    and view.area_square_metres
+      == cluster.squares.size * project.square_side_metres * project.square_side_metres
+    and view.walls == cluster.walls
+    and view.total_sherds == cluster.sherds
+    and shows_counts(view.sherds, project, style => cluster.pottery.get(style)?.sherds else 0)
+    and view.periods == cluster.periods
+    and view.squares.size == in_order.size
+    and (every at, square in view.squares { shows_square(square, in_order[at], project) })
+    and shows_unresolved(view.unresolved, cluster.unresolved, survey)
+}
+
+spec fn shows_square(view: SquareView, entry: Walked, project: Project) -> Bool {
+  view.east == entry.square.east
+    and view.north == entry.square.north
+    and view.visibility == entry.visibility
+    and view.walls == entry.walls
+    and shows_counts(view.sherds, project, style => sherds_of(entry, style))
+    and is_density_of(view.adjusted_density, entry, project)
+}
+
+// Each style that was found has its count under its own name, and there are no other names.
+spec fn shows_counts(counts: Map<Text, Int>, project: Project, count_of: fn(Int) -> Int) -> Bool {
+  (every index, style in project.styles {
+    if count_of(index) > 0 {
+      counts.get(style.name) == count_of(index)
+    } else {
+      not counts.has(style.name)
+    }
+  })
+    and every name, _ in counts {
+      any style in project.styles { style.name == name }
+    }
+}
+
+spec fn shows_link(view: LinkView, link: Link, survey: Survey) -> Bool {
+  view.sites is [first, second]
+    and first == link.first + 1
+    and second == link.second + 1
+    and view.fewest_squares == link.fewest_squares
+    and shows_unresolved(view.squares, link.squares, survey)
+}
+
+spec fn shows_unresolved(views: [UnresolvedView], squares: [Square], survey: Survey) -> Bool {
+  views.size == squares.size and every at, view in views {
+    view.east == squares[at].east
+      and view.north == squares[at].north
+      and (view.reason == :unwalked) == not survey.walked.has(squares[at])
+  }
 }

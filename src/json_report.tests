@@ -24,3 +24,24 @@ test "a link names its sites by their numbers" {
     `"links":[{"sites":[1,2],"fewest_squares":1,"squares":[{"east":1,"north":0,"reason":"unwalked"}]}]`
   )
 }
+
+test "each class and kind has its own name" {
+  report = json.parse(report_on(["W.9.22.1"]))
+  outline = report.at("clusters").items().map(cluster => {
+    "{cluster.at("number").int()} {cluster.at("class").text()} {cluster.at("is_core").bool()}"
+  })
+
+  expect outline == ["1 site true", "2 scatter true", "3 scatter false", "4 isolated false"]
+}
+
+test "a period with too few sherds is only possible" {
+  expect report_on(["2"]).contains(
+    `"periods":[{"period":"early","status":"possible","diagnostic_sherds":2,"ambiguous_sherds":0}]`
+  )
+}
+
+test "a longer link has its length, and says why each square is unresolved" {
+  expect report_on(["W?~W"]).contains(
+    `"fewest_squares":2,"squares":[{"east":1,"north":0,"reason":"unwalked"},{"east":2,"north":0,"reason":"obscured"}]`
+  )
+}

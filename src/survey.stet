@@ -76,7 +76,17 @@ pub proof fn poorer_visibility_never_lowers_density(
   claim adjusted_density(sherds, poorer, side) >= adjusted_density(sherds, better, side)
 }
 
+pub spec fn is_density_of(density: Int, entry: Walked, project: Project) -> Bool {
+  if entry.visibility == 0 { return density == 0 }
+
+  // The visible ground is in hundredths of a square metre, and a hectare has a million of those.
+  visible = project.square_side_metres * project.square_side_metres * entry.visibility
+  density * visible <= entry.sherds.sum() * 1_000_000 < (density + 1) * visible
+}
+
 pub fn Walked.density(self, project: Project) -> Int {
+  claim is_density_of(result, self, project)
+
   adjusted_density(@total_sherds(), @visibility, project.square_side_metres)
 }
 
