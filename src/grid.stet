@@ -10,6 +10,8 @@ const max_coordinate = 1_000_000_000
 
 // Whether a survey may record this square. The limit leaves room to count outward from it.
 pub fn Square.is_in_range(self) -> Bool {
+  claim result == (max(max(@east, -@east), max(@north, -@north)) <= 1_000_000_000)
+
   -max_coordinate <= @east <= max_coordinate and -max_coordinate <= @north <= max_coordinate
 }
 

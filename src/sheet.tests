@@ -1,3 +1,4 @@
+import random
 import ./dating { Style }
 import ./samples { at, criteria, project_with }
 
@@ -25,6 +26,13 @@ test "a row that's partly blank is refused" {
   expect refusal(header + "0,0,100,0,3,") == `line 2: "wide" is blank`
   expect refusal(header + "0,0,,,,4") == `line 2: "visibility" is blank`
   expect refusal(header + "0,0,,0,0,0") == `line 2: "visibility" is blank`
+}
+
+test "no mix of blanks and numbers passes for an empty or an unwalked square" {
+  cells = [each("", "90"), each("", "0", "1"), each("", "0", "1"), each("", "0", "1")]
+  blanks = cells.count(text => text.is_empty())
+  message = refusal("{header}0,0,{cells.join(",")}")
+  expect if blanks is 0 | 4 { message == "accepted" } else { message.ends_with("is blank") }
 }
 
 test "a square is listed once, walked or not" {
@@ -64,6 +72,32 @@ test "every count is read as it was written" (rows: List<(u8, u16, u16)>) {
 
   lines = written.map(row => "{row.square.east},0,50,{row.walls},{row.sherds[0]},{row.sherds[1]}\n")
   expect entries(header + lines.join("")) == written
+}
+
+data Counts { visibility: Percent, walls: Count, fine: u16, wide: u16 }
+
+test "walked and unwalked rows are read, with the columns in any order" (
+  rows: List<(i16, i16, Counts?)>,
+  seed: u64,
+) {
+  var order = [0, 1, 2, 3, 4, 5], rng = random.new(seed)
+  rng.shuffle(edit order)
+
+  var lines: List<Text> = [header.trim()], written = List<Walked>(), listed = Set<Square>()
+  for (east, north, counts) in rows {
+    square = at(east, north)
+    if not listed.add(square) { continue }
+    if counts is some(Counts { visibility, walls, fine, wide }) {
+      sherds: List<Count> = if visibility == 0 { [0, 0] } else { [fine, wide] }
+      lines.push("{east},{north},{visibility},{walls},{sherds[0]},{sherds[1]}")
+      written.push(Walked { square, visibility, walls, sherds })
+    } else {
+      lines.push("{east},{north},,,,")
+    }
+  }
+
+  shuffled = lines.map(line => order.map(column => line.split(',').list()[column]).join(","))
+  expect entries(shuffled.join("\n")) == written
 }
 
 test "a damaged sheet is read or refused, with no panic" (position: u8, damage: Text) {

@@ -26,6 +26,8 @@ pub fn Walked.has_finds(self) -> Bool {
 pub type Survey { pub readonly project: Project, pub readonly walked: Map<Square, Walked> = Map() }
   claim every square, entry in @walked { entry.square == square }
   claim every _, entry in @walked { entry.sherds.size == @project.styles.size }
+  // Sherds in a square that couldn't be seen would have no density.
+  claim every _, entry in @walked { entry.visibility > 0 or entry.sherds.sum() == 0 }
 
 pub table Refusal   | message: Str {
   out_of_range      | "east and north have to be within a billion squares of 0"
@@ -40,6 +42,8 @@ pub fn Survey.new(take project: Project) -> Survey { Survey { project } }
 pub fn Survey.record(edit self, take entry: Walked) {
   claim if succeeds { @walked.values() == (old @walked).values() + [old entry] }
   claim if fails { identical(self, old self) }
+  claim succeeds == can_record(old self, old entry)
+  claim @project == old @project
 
   if not entry.square.is_in_range() { fail Refusal.out_of_range }
   if @walked.has(entry.square) { fail Refusal.repeated }
@@ -48,6 +52,15 @@ pub fn Survey.record(edit self, take entry: Walked) {
   if entry.visibility == 0 and entry.total_sherds() > 0 { fail Refusal.unseen_sherds }
 
   @walked[entry.square] = entry
+}
+
+pub spec fn can_record(survey: Survey, entry: Walked) -> Bool {
+  sherds = entry.sherds.sum()
+  entry.square.is_in_range()
+    and not survey.walked.has(entry.square)
+    and entry.sherds.size == survey.project.styles.size
+    and sherds <= 1_000_000_000
+    and (entry.visibility > 0 or sherds == 0)
 }
 
 const square_metres_per_hectare = 10_000
