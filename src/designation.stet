@@ -3,11 +3,11 @@ import ./cluster {
   Cluster, adds_up, confirms_with_cause, is_classed_by, is_unknown_edge, lists_each_period,
   sherds_of,
 }
-import ./joining { are_apart, is_in_one_piece }
+import ./joining { are_apart, is_in_one_piece, repeats_no_square }
 import ./links { Link, are_in_order, find_links, show_every_chain, shows_only_chains }
 import ./survey { Survey, Walked, counts_as_core }
 
-part proofs/designation
+part proofs/designation, proofs/growth
 
 pub data Designation {
   // Core clusters come first and then thin ones, each in the order of their first squares.
@@ -30,6 +30,18 @@ pub fn designate(survey: Survey) -> Designation {
   proof totals_follow(clusters, survey)
   links = find_links(clusters, survey)
   Designation { clusters, links }
+}
+
+// However much more the crews walk or find, all of a site's squares are still in one site.
+pub proof fn finding_more_never_costs_a_site(before: Survey, after: Survey) {
+  require has_grown(before, after)
+  claim if designate(before) returns earlier and designate(after) returns later {
+    sites_survive(earlier.clusters, later.clusters)
+  }
+
+  if designate(before) returns earlier and designate(after) returns later {
+    all_sites_survive(earlier.clusters, before, later.clusters, after)
+  }
 }
 
 fn clusters_of_kind(survey: Survey, is_core: Bool) -> List<Cluster> {
@@ -83,6 +95,7 @@ pub spec fn are_fully_joined(clusters: [Cluster], survey: Survey) -> Bool {
 pub spec fn is_sound(found: Cluster, survey: Survey) -> Bool {
   project = survey.project
   is_in_one_piece(found.squares, project.criteria.neighbors)
+    and repeats_no_square(found.squares)
     and (every entry in found.squares {
       survey.walked.get(entry.square) == entry and counts_as_core(entry, project) == found.is_core
     })
@@ -91,4 +104,35 @@ pub spec fn is_sound(found: Cluster, survey: Survey) -> Bool {
     and lists_each_period(found.periods, found.pottery, project)
     and confirms_with_cause(found.periods, found.pottery, project)
     and is_unknown_edge(found.unresolved, found.squares, survey)
+}
+
+// `now` has at least the finds of `was`, in the same square, and with no more of it in view.
+pub spec fn has_as_much(was: Walked, now: Walked) -> Bool {
+  now.square == was.square
+    and now.walls >= was.walls
+    and now.sherds.sum() >= was.sherds.sum()
+    and now.visibility <= was.visibility
+}
+
+// Each core square has as much as it had. The others, walked or not, may now hold anything.
+pub spec fn has_grown(before: Survey, after: Survey) -> Bool {
+  before.project == after.project and every square, was in before.walked {
+    if counts_as_core(was, before.project) {
+      after.walked.get(square) is some(now) and has_as_much(was, now)
+    }
+  }
+}
+
+pub spec fn covers(larger: [Walked], smaller: [Walked]) -> Bool {
+  every was in smaller {
+    any now in larger { has_as_much(was, now) }
+  }
+}
+
+pub spec fn sites_survive(before: [Cluster], after: [Cluster]) -> Bool {
+  every was in before {
+    if was.class == :site {
+      any now in after { now.class == :site and covers(now.squares, was.squares) }
+    }
+  }
 }

@@ -9,6 +9,12 @@ pub spec fn is_in_one_piece(group: [Walked], rule: Neighbors) -> Bool {
   }
 }
 
+pub spec fn repeats_no_square(group: [Walked]) -> Bool {
+  every i in 0..group.size {
+    every j in 0..i { group[j].square != group[i].square }
+  }
+}
+
 // The groups neither share a square nor touch.
 pub spec fn are_apart(first: [Walked], second: [Walked], rule: Neighbors) -> Bool {
   every a in first {
@@ -29,7 +35,7 @@ pub fn join(entries: Map<Square, Walked>, rule: Neighbors) -> List<List<Walked>>
     every entry in group { entries.get(entry.square) == entry }
   }
 
-  claim every group in result { is_in_one_piece(group, rule) }
+  claim every group in result { is_in_one_piece(group, rule) and repeats_no_square(group) }
   claim every i in 0..result.size {
     every j in 0..i { are_apart(result[j], result[i], rule) }
   }
@@ -77,6 +83,7 @@ fn take_group(edit remaining: Map<Square, Walked>, start: Square, rule: Neighbor
   claim not remaining.has(start)
   claim is_split(old remaining, result, remaining)
   claim is_in_one_piece(result, rule)
+  claim repeats_no_square(result)
   claim is_closed(result, remaining, rule)
 
   first = remaining.swap_remove(start) else panic("a group starts at a remaining square")
@@ -85,6 +92,7 @@ fn take_group(edit remaining: Map<Square, Walked>, start: Square, rule: Neighbor
     invariant 0 <= done <= group.size
     invariant is_split(old remaining, group, remaining)
     invariant is_in_one_piece(group, rule)
+    invariant repeats_no_square(group)
     invariant is_closed(group[..done], remaining, rule)
 
     here = group[done].square
@@ -93,6 +101,7 @@ fn take_group(edit remaining: Map<Square, Walked>, start: Square, rule: Neighbor
       invariant done < group.size and group[done].square == here
       invariant is_split(old remaining, group, remaining)
       invariant is_in_one_piece(group, rule)
+      invariant repeats_no_square(group)
       invariant is_closed(group[..done], remaining, rule)
       invariant every earlier in neighbors[..at] { not remaining.has(earlier) }
 
