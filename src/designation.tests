@@ -1,5 +1,6 @@
+import random
 import ./project { Criteria }
-import ./samples { criteria, mapped }
+import ./samples { at, criteria, mapped, some_survey, survey_of, walked }
 
 fn outline(survey: Survey) -> List<Text> {
   designate(survey).clusters.map(found => {
@@ -29,4 +30,27 @@ test "squares that meet at a corner are one site only if corners count" {
 
 test "a survey with no finds has no clusters" {
   expect outline(mapped([])).is_empty() and outline(mapped([".~?"])).is_empty()
+}
+
+test "the order of the records doesn't matter, whatever the criteria" (seed: u64) {
+  survey = some_survey(seed)
+  var shuffled = survey.walked.values(), rng = random.new(seed)
+  rng.shuffle(edit shuffled)
+  expect designate(survey_of(shuffled, survey.project.criteria)) == designate(survey)
+}
+
+test "a clearer view can lower a density, and so cost a site, even if it shows a few more sherds" {
+  glimpsed = [walked(at(0, 0), 9), walked(at(1, 0), 3, visibility: 30)]
+  expect outline(survey_of(glimpsed)) == ["site (0,0)(1,0)"]
+  expect outline(mapped(["94"])) == ["scatter (0,0)", "scatter (1,0)"]
+}
+
+test "sites in a far corner of the grid have unwalked ground beyond it" {
+  sign = each(-1, 1)
+  edge = sign * 1_000_000_000
+  sites = [edge, edge - sign * 2].map(
+    east => walked(at(east, edge), 1_000_000_000, 1, walls: 1_000_000_000)
+  )
+  found = designate(survey_of(sites, Criteria { ..criteria, max_gap_squares: 3 }))
+  expect found.links.size == 1 and found.links[0].squares.has(at(edge, edge + sign))
 }

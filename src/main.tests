@@ -63,6 +63,17 @@ test "a reader that goes away ends the tool with 141" with scenarios {
   })
 }
 
+test "--json prints the whole designation, whatever the order of the rows" with scenarios {
+  survey = sheet.read_survey(squares_file.utf8_lossy(), Project.from_json(project_file))
+  sheet_text = squares_file.utf8_lossy()
+  lines = sheet_text.lines()
+  with_example(() => {
+    write_file("reversed.csv", ([lines[0]] + lines[1..].reversed()).join("\n"))
+    expect run_command("--json project.json reversed.csv")
+      == CommandResult { stdout: json_report.render(designate(survey), survey) }
+  })
+}
+
 test "--json prints JSON" with scenarios {
   with_example(() => {
     report = run_command("--json project.json squares.csv").stdout

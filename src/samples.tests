@@ -1,6 +1,7 @@
 // Small surveys for the other modules' tests.
+import random
 import ./dating { Period, Style, Years }
-import ./grid { Square }
+import ./grid { Neighbors, Square }
 import ./project { Criteria, Percent, Project }
 import ./survey { Count, Survey, Walked }
 
@@ -64,6 +65,38 @@ pub fn mapped(rows: [Str], rules: Criteria = criteria) -> Survey {
         else => entries.push(walked(square, mark.to_digit(10) else panic("not a map's mark")))
       }
     }
+  }
+
+  survey_of(entries, rules)
+}
+
+// A patchy survey around (0,0), with criteria of its own.
+pub fn some_survey(seed: u64) -> Survey {
+  var rng = random.new(seed)
+  rules = Criteria {
+    neighbors: Neighbors.all[rng.below(2)],
+    core_density: 300 + rng.below(1500),
+    min_visibility: rng.below(60),
+    site_min_squares: 1 + rng.below(3),
+    site_min_sherds: rng.below(20),
+    site_min_walls: if rng.below(3) == 0 { none } else { 1 + rng.below(3) },
+    scatter_min_finds: 1 + rng.below(12),
+    period_min_sherds: 1 + rng.below(8),
+    max_gap_squares: 1 + rng.below(6),
+  }
+
+  var entries = List<Walked>()
+  for index in 0..49 {
+    if rng.below(4) == 0 { continue }
+
+    visibility = 10 * rng.below(11)
+    most = if visibility == 0 { 0 } else { [0, 2, 9][rng.below(3)] }
+    entries.push(Walked {
+      square: at(index % 7 - 3, index / 7 - 3),
+      visibility,
+      walls: if rng.below(10) == 0 { 1 + rng.below(3) } else { 0 },
+      sherds: [rng.below(most + 1), rng.below(most + 1)],
+    })
   }
 
   survey_of(entries, rules)

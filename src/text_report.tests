@@ -1,0 +1,100 @@
+// These tests read a report back, and compare it with the survey and its designation.
+import ./designation { designate }
+import ./samples { at, mapped, some_survey }
+
+data Section { title: Text, rows: List<(Text, Text)> }
+
+// The sections that follow the summary.
+fn read_sections(report: Str) -> List<Section> {
+  var sections = List<Section>()
+  for line in report.lines()[2..] {
+    if line.starts_with(" ") {
+      (heading, some(value)) = line.trim().cut(' ') else panic("a row has a value")
+      sections[sections.size - 1].rows.push((heading, value.trim()))
+    } else if not line.is_empty() {
+      sections.push(Section { title: line, rows: [] })
+    }
+  }
+
+  sections
+}
+
+fn Section.values(self, heading: Str) -> List<Text> {
+  @rows.filter(row => row.0 == heading).map(row => row.1)
+}
+
+fn numbers_in(text: Str) -> List<Int> {
+  text.split_in(ascii_set(" (),\n")).filter_map(word => word.to_int())
+}
+
+fn Section.numbers(self, heading: Str) -> List<Int> { numbers_in(@values(heading).join(" ")) }
+
+fn Section.squares(self, heading: Str) -> List<Square> {
+  @numbers(heading).chunks(2).map(pair => at(pair[0], pair[1]))
+}
+
+fn Section.lists_unresolved(self, squares: [Square], survey: Survey) -> Bool {
+  @squares("Unwalked") == squares.filter(square => survey.walked.get(square) is none)
+    and @squares("Obscured") == squares.filter(square => survey.walked.get(square) is not none)
+}
+
+test "the summary counts each class" {
+  survey = mapped(["W.9.9.1.1.1?~"])
+  expect render(designate(survey), survey).starts_with(
+    "12 squares walked, with 21 sherds and 2 walls\n1 site, 2 scatters and 3 clusters of isolated finds\n"
+  )
+}
+
+test "each cluster reads back" (seed: u64) {
+  survey = some_survey(seed)
+  found = designate(survey)
+  sections = read_sections(render(found, survey))
+  for index, cluster in found.clusters {
+    shown = sections[index]
+    expect shown.title.starts_with("Cluster {index + 1}: {cluster.class.name}")
+
+    // The survey was recorded in the grid's order.
+    entries = survey.walked.values().filter(entry => cluster.squares.has(entry))
+    expect shown.squares("Squares") == entries.map(entry => entry.square)
+    expect shown.numbers("Area") == [100 * entries.size]
+    expect shown.numbers("Walls") == [entries.sum(entry => entry.walls)]
+
+    fine = entries.sum(entry => entry.sherds[0])
+    wide = entries.sum(entry => entry.sherds[1])
+    expect shown.values("Sherds") == [
+      match (fine, wide) {
+        (0, 0) => "0"
+        (_, 0) => "{fine} (fine {fine})"
+        (0, _) => "{wide} (wide {wide})"
+        else => "{fine + wide} (fine {fine}, wide {wide})"
+      },
+    ]
+
+    var densities = entries.map(entry => entry.density(survey.project)).sorted()
+    densities.dedup()
+    if densities.size > 2 { densities.remove_range(1, densities.size - 1) }
+    expect shown.numbers("Density") == densities
+    expect shown.values("Density")[0].ends_with(if cluster.is_core { "(core)" } else { "(thin)" })
+
+    for heading in ["Confirmed", "Possible"] {
+      periods = cluster.periods.filter(each => each.status.name == heading.lower_ascii())
+      expect shown.values(heading) == periods.map(each => {
+        "{each.period} ({each.diagnostic_sherds} diagnostic, {each.ambiguous_sherds} ambiguous)"
+      })
+    }
+
+    expect shown.lists_unresolved(cluster.unresolved, survey)
+  }
+}
+
+test "each link reads back" (seed: u64) {
+  survey = some_survey(seed)
+  found = designate(survey)
+  sections = read_sections(render(found, survey))
+  expect sections.size == found.clusters.size + found.links.size
+  for index, link in found.links {
+    shown = sections[found.clusters.size + index]
+    expect numbers_in(shown.title) == [link.first + 1, link.second + 1, link.fewest_squares]
+    expect shown.lists_unresolved(link.squares, survey)
+  }
+}
