@@ -24,8 +24,9 @@ test "a chain can be as long as the project's limit" {
     == ["0-1 by 3: (1,1)(2,1)(3,1)"]
 }
 
-test "every limit allows a chain of just that length" {
-  limit = each(1..=100)
+// test/limits.py tries every limit, on the built program.
+test "a limit allows a chain of just that length" {
+  limit = each(1, 4, 5, 17, 100)
   rules = Criteria { ..criteria, max_gap_squares: limit }
   squares = List.filled_by(limit, index => "({index + 1},1)").join("")
   expect links_in(["W{"?".repeat(limit)}W"], rules) == ["0-1 by {limit}: {squares}"]
