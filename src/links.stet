@@ -57,12 +57,7 @@ fn in_order(links: LinksByPair) -> List<Link> {
   spec before = found
   prove are_in_order(before)
   prove are_same_links(before, links)
-  for edit link in found {
-    invariant found.size == before.size
-    invariant every index in 0..found.size { is_same_link(found[index], before[index]) }
-
-    link.squares.sort_by(square => square.sort_key())
-  }
+  for edit link in found { link.squares.sort_by(square => square.sort_key()) }
 
   found
 }
@@ -82,13 +77,7 @@ fn link_pairs(
   claim has_pairs(links, square, nearby, nearby.size, survey)
 
   for at, second in nearby {
-    invariant are_real(links, clusters, survey)
-    invariant keeps_listing(old links, links)
-    invariant has_pairs(links, square, nearby, at, survey)
-
     for done, first in nearby[..at] {
-      invariant are_real(links, clusters, survey)
-      invariant keeps_listing(old links, links)
       invariant has_pairs(links, square, nearby, at, survey)
       invariant every earlier in 0..done {
         has_pair(links, square, nearby[earlier], second, survey)
@@ -97,10 +86,8 @@ fn link_pairs(
       length = first.length + second.length - 1  // Both of them count this square.
       if length > survey.project.criteria.max_gap_squares { continue }
 
-      spec before = links
       add_to_link(edit links, first.site, second.site, square, length)
       proof approaches_meet(first, second, square, clusters, survey)
-      proof stay_real(before, links, first.site, second.site, square, length, clusters, survey)
     }
   }
 }
@@ -134,12 +121,6 @@ fn find_approaches(clusters: [Cluster], survey: Survey) -> Approaches {
   crossable = crossable_squares(clusters)
   var approaches = Approaches()
   for site, cluster in clusters {
-    invariant every square, nearby in approaches {
-      all_lead_to(square, nearby, site, clusters, survey)
-    }
-
-    invariant has_approaches(approaches, site, clusters, survey)
-
     if cluster.class != :site { continue }
 
     spec before = approaches
@@ -178,8 +159,6 @@ fn crossable_squares(clusters: [Cluster]) -> Map<Square, Size> {
 
   var crossable = Map<Square, Size>()
   for index, cluster in clusters {
-    invariant is_index_of(crossable, clusters, index)
-
     if cluster.is_core and cluster.class != :site {
       for at, entry in cluster.squares {
         invariant is_index_of(crossable, clusters, index)
@@ -209,15 +188,14 @@ fn chain_lengths(
   var frontier = site.unresolved, crossed = Set<Size>()
   for length in 1..survey.project.criteria.max_gap_squares {
     invariant has_shortest(lengths, length, site, clusters, survey)
-    invariant every square in frontier {
-      is_unknown(survey, square) and leads_to(site, square, length, clusters, survey)
-    }
 
+    // This is why it's enough to step from the frontier alone.
+    invariant is_explored(lengths, frontier, clusters, survey)
+
+    // And this is why no cluster has to be crossed twice.
     invariant every square: Square {
       if is_across(square, crossed, clusters) { lengths.has(square) }
     }
-
-    invariant is_explored(lengths, frontier, clusters, survey)
 
     spec before = lengths
     spec last = frontier
@@ -282,9 +260,7 @@ fn add_new(edit lengths: Map<Square, Int>, squares: [Square], length: Int) -> Li
   claim is_extended(old lengths, squares, length, lengths, result)
 
   var added = List<Square>()
-  for at, square in squares {
-    invariant is_extended(old lengths, squares[..at], length, lengths, added)
-
+  for square in squares {
     if lengths.has(square) { continue }
     lengths[square] = length
     added.push(square)

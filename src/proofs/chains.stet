@@ -1,11 +1,6 @@
 // A square is on a chain between two sites just when a part of that chain leads to it from each.
 part of links
 
-proof fn steps_go_both_ways(from: Square, to: Square, clusters: [Cluster], survey: Survey) {
-  require is_step(from, to, clusters, survey)
-  claim is_step(to, from, clusters, survey)
-}
-
 proof fn start_leads_to(
   chain: [Square],
   at: Int,
@@ -17,10 +12,7 @@ proof fn start_leads_to(
   claim leads_to(site, chain[at], at + 1, clusters, survey)
   decreases at
 
-  if at > 0 {
-    start_leads_to(chain, at - 1, site, clusters, survey)
-    prove is_step(chain[at - 1], chain[at], clusters, survey)
-  }
+  if at > 0 { start_leads_to(chain, at - 1, site, clusters, survey) }
 }
 
 proof fn end_leads_to(
@@ -35,10 +27,7 @@ proof fn end_leads_to(
   claim leads_to(clusters[second], chain[at], chain.size - at, clusters, survey)
   decreases chain.size - at
 
-  if at + 1 < chain.size {
-    end_leads_to(chain, at + 1, first, second, clusters, survey)
-    steps_go_both_ways(chain[at], chain[at + 1], clusters, survey)
-  }
+  if at + 1 < chain.size { end_leads_to(chain, at + 1, first, second, clusters, survey) }
 }
 
 spec fn ends_at(chain: [Square], square: Square, length: Int) -> Bool {
@@ -104,7 +93,6 @@ proof fn route_exists(
         }
       } by {
         one_more_step(chain, square, site, clusters, survey)
-        is_a_route(chain + [square], site, clusters, survey)
       }
     }
   }
@@ -128,17 +116,13 @@ proof fn chain_can_finish(
   decreases left
 
   last = chain[chain.size - 1]
-  if left == 1 {
-    prove could_join(chain, first, second, clusters, survey)
-  } else {
+  if left > 1 {
     prove every next: Square {
       if is_step(next, last, clusters, survey)
           and leads_to(clusters[second], next, left - 1, clusters, survey) {
         is_chain_through(square, chain.size + left - 1, first, second, clusters, survey)
       }
     } by {
-      steps_go_both_ways(next, last, clusters, survey)
-      one_more_step(chain, next, clusters[first], clusters, survey)
       chain_can_finish(chain + [next], square, left - 1, first, second, clusters, survey)
     }
   }

@@ -21,7 +21,6 @@ proof fn has_a_cluster(entry: Walked, clusters: [Cluster], survey: Survey) {
   claim any found in clusters { found.squares.has(entry) }
 
   prove with_finds(survey).has(entry)
-  prove members(clusters).has(entry)
 }
 
 spec fn holds_as_core(found: Cluster, was: Walked) -> Bool {
@@ -56,10 +55,7 @@ proof fn stay_together(
   claim every at in 0..count { holds_as_core(clusters[home], squares[at]) }
   decreases count
 
-  if count > 1 {
-    stay_together(squares, count - 1, home, clusters, survey)
-    prove holds_as_core(clusters[home], squares[count - 1])
-  }
+  if count > 1 { stay_together(squares, count - 1, home, clusters, survey) }
 }
 
 proof fn total_is_no_lower(larger: [Walked], smaller: [Walked], count: fn(Walked) -> Int) {
@@ -74,9 +70,7 @@ proof fn total_is_no_lower(larger: [Walked], smaller: [Walked], count: fn(Walked
   if smaller.last() is some(was)
       and larger.find_where(now => now.square == was.square and count(now) >= count(was))
         is some(at) {
-    prove every now in larger { now.square == was.square or larger.without(at).has(now) }
     total_is_no_lower(larger.without(at), smaller[..smaller.size - 1], count)
-    sum_without(larger, at, count)
   }
 }
 
@@ -96,7 +90,6 @@ proof fn site_survives(site: Cluster, before: Survey, clusters: [Cluster], after
     prove covers(clusters[home].squares, site.squares)
     total_is_no_lower(clusters[home].squares, site.squares, entry => entry.walls)
     total_is_no_lower(clusters[home].squares, site.squares, entry => entry.sherds.sum())
-    prove clusters[home].class == :site
   }
 }
 

@@ -146,21 +146,6 @@ spec fn is_added(
   }
 }
 
-proof fn stay_real(
-  before: LinksByPair,
-  after: LinksByPair,
-  first: Size,
-  second: Size,
-  square: Square,
-  length: Int,
-  clusters: [Cluster],
-  survey: Survey,
-) {
-  require are_real(before, clusters, survey), is_added(before, after, first, second, square, length)
-  require is_chain_through(square, length, first, second, clusters, survey)
-  claim are_real(after, clusters, survey)
-}
-
 // What `find_links` has found by the end of its loop.
 spec fn is_fully_paired(
   links: LinksByPair,
@@ -220,7 +205,6 @@ proof fn chain_is_listed(
   require could_join(chain, first, second, clusters, survey)
   claim links.get((first, second)) is some(link) and shows(link, chain)
 
-  square_is_listed(links, approaches, chain, 0, first, second, clusters, survey)
   prove every at in 0..chain.size { lists(links, first, second, chain[at], chain.size) } by {
     square_is_listed(links, approaches, chain, at, first, second, clusters, survey)
   }

@@ -139,8 +139,6 @@ proof fn crossing_is_a_step(
   require crossable.get(neighbor) == index
   claim index < clusters.size
     and every to in clusters[index].unresolved { is_step(from, to, clusters, survey) }
-
-  prove clusters[index].unresolved.has(from)
 }
 
 proof fn steps_are_by_neighbors(
@@ -173,8 +171,6 @@ proof fn steps_are_by_neighbors(
         not is_unknown(survey, neighbor) and crossable.get(neighbor) == index
       }
     }
-  } by {
-    prove any entry in cluster.squares { neighbors.has(entry.square) }
   }
 }
 
@@ -206,9 +202,4 @@ proof fn search_advances(
 
   claim is_explored(after, added, clusters, survey)
   claim has_shortest(after, length + 1, site, clusters, survey)
-
-  prove every square in next { leads_to(site, square, length + 1, clusters, survey) }
-  prove every square: Square {
-    if leads_to(site, square, length + 1, clusters, survey) { after.has(square) }
-  }
 }
