@@ -26,6 +26,16 @@ test "refuses numbers that are out of range" {
     == `"criteria.period_min_sherds": must be at least 1`
 }
 
+test "a chain's limit is from 1 to 100" {
+  expect refusal(`"max_gap_squares": 2`, "\"max_gap_squares\": {each(0, 101)}")
+    == `"criteria.max_gap_squares": must be 1 to 100`
+}
+
+test "periods can't overlap even if they're far apart in the list" {
+  expect refusal(`"from": -200, "to": 600`, `"from": 1500, "to": 1600`)
+    == `"periods": periods can't overlap`
+}
+
 test "refuses a chronology that contradicts itself" {
   expect refusal(`"from": -100, "to": 400`, `"from": 400, "to": -100`)
     == "\"styles[0].years\": `from` has to be earlier than `to`"
