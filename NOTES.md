@@ -16,6 +16,9 @@ The spec leaves these open. Each says what the program does today.
 5. **Is a square empty if it was walked, but its ground could hardly be seen?** No. Below the
    project's minimum visibility it's listed as unwalked ground is, unless it's core already. What
    was found in it still counts.
+6. **Can a clearer second look cost a site?** Yes. Three sherds at 30% visibility are denser than
+   four at 100%, so replacing the first record with the second may leave a square thin. Rule 6's
+   "finding more" compares finds at the same or a poorer visibility.
 
 ## Rules that must always hold
 1. No square is in two clusters, and every square with finds is in one.

@@ -77,18 +77,41 @@ Whenever `designate` returns, for any survey:
   the same kind touch.
 - A cluster is a site, a scatter or isolated finds exactly when the criteria above say so.
 - Each cluster lists all the unwalked and obscured squares in or beside it, and no others.
+- Each cluster lists all the periods that its sherds could be from, and no others, with the right
+  numbers of diagnostic and ambiguous sherds. A period is confirmed exactly when it has enough
+  diagnostic ones.
 - A period is confirmed only if the cluster has sherds of a style that lies within it and reaches no
   other period.
+- If a chain of unwalked or obscured squares within the project's limit could join two sites, they
+  have one link, which lists all of its squares. A link lists only squares on such chains, and gives
+  the length of the shortest. [NOTES.md](NOTES.md) says where a chain may go.
+- Finding more never costs a site. Its squares are still in one site if every core square keeps at
+  least its sherds and walls, at the same or a poorer visibility, whatever turns up elsewhere.
 
-Three smaller rules are proved of the functions that decide them. A period is confirmed exactly when
-it has enough diagnostic sherds. Poorer visibility, short of none, never lowers a density. A core
-cluster that's a site would still be one with more squares, sherds or walls.
+Around that function, again for calls that return:
+- `Survey.record` accepts a square exactly when it's new and in range, has a count for each style
+  and at most a billion sherds, and has none at a visibility of 0. It's stored as it was given, and
+  a refusal changes nothing.
+- An adjusted density is the exact one, rounded down. Poorer visibility, short of none, never lowers
+  it.
+- The text from `json_report.render` is JSON that holds every cluster and link of the designation,
+  with the same classes, counts, periods and squares, and the right areas and densities.
+
+The proofs start at a `Survey`, and stop at a `Designation` or its JSON. They don't show that a call
+returns without a panic, or how long it takes.
 
 ## What's only tested
-- Finding the chains that could join two sites, and that each cluster lists all its periods with the
-  right numbers of sherds. Both are compared with a slow model on generated valleys.
-- That the order of the rows doesn't matter, and that walking more squares never loses a site.
-- Reading the files and writing the reports, including a valley of 250,000 squares.
+- Reading the project and the sheet, writing the text report, and the names of the JSON's fields and
+  cases.
+- That the command prints the report for the files that it was given, and its exit codes. Scripts
+  run it on a valley of 250,000 squares, and with every chain limit from 1 to 100.
+- That the order of the rows doesn't matter.
+- How clusters are numbered, that reports list squares in the grid's order, and that no list of
+  unwalked or obscured squares has one twice.
 
-That periods don't overlap is checked whenever a project is made or read. Arithmetic is checked for
-overflow as it runs.
+The claims could themselves be wrong, so clusters, links and periods are also compared with slow
+models, on generated valleys and chronologies.
+
+## What's checked as it runs
+A project's ranges, that its names are distinct and that its periods don't overlap are checked
+whenever one is made or read. Arithmetic is checked for overflow, and indexes for their range.
