@@ -106,3 +106,8 @@ test "a damaged sheet is read or refused, with no panic" (position: u8, damage: 
   message = refusal(text)
   expect message == "accepted" or message.starts_with("line ")
 }
+
+test "ditto marks in the notes don't hide a square" {
+  text = "{header.trim()},notes\n0,0,90,0,1,0,maize\n1,0,90,0,1,0,\"\n2,0,90,5,100,0,\"\n"
+  expect refusal(text) == "line 3: a quotation mark makes the next rows part of this one's notes"
+}
