@@ -111,3 +111,33 @@ test "ditto marks in the notes don't hide a square" {
   text = "{header.trim()},notes\n0,0,90,0,1,0,maize\n1,0,90,0,1,0,\"\n2,0,90,5,100,0,\"\n"
   expect refusal(text) == "line 3: a quotation mark makes the next rows part of this one's notes"
 }
+
+// A sheet with a row for each note. The notes go in as they are, with no quotes added.
+fn with_notes(notes: [Str], column: Size) -> Text {
+  var lines = List<Text>()
+  for east, note in ["notes"[..]] + notes {
+    line: Text = if east == 0 { header.trim() } else { "{east},0,90,1,2,3" }
+    var cells = line.split(',').list()
+    cells.insert(column, note)
+    lines.push(cells.join(","))
+  }
+
+  lines.join("\n")
+}
+
+const typed_notes: List<Text> = ["", "maize", `"`, `""`, `"Huaca`, `wall of 12"`, `"looted, 1990"`]
+
+test "whatever is typed in the notes, a sheet is refused or every square is read" {
+  notes = [each(typed_notes), each(typed_notes), each(typed_notes)]
+  found = entries(with_notes(notes.map(note => note[..]), each(0..=6))) catch SheetError(_) {
+    return
+  }
+
+  expect found.map(entry => entry.square) == [at(1, 0), at(2, 0), at(3, 0)]
+}
+
+test "a quoted note may have several lines, with commas and numbers" {
+  note =
+    each("\"looted\n1990, 1995\"", "\"\n\"", "\"bags 1, 2\r\nrim, base, lug, 3, 4, shell, bone\"")
+  expect entries(with_notes([note, note], each(0..=6))).size == 2
+}
