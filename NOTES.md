@@ -41,3 +41,5 @@ The spec leaves these open. Each says what the program does today.
 - Clusters are numbered from 1, core ones first, in the order of their southernmost (and then
   westernmost) squares. Adding squares may renumber them.
 - In a sheet, a style can't be called east, north, visibility, walls or notes.
+- A quoted note may have several lines. But if its quotes take in another square's row, as two ditto
+  marks (") would, the sheet is refused.

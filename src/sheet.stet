@@ -27,6 +27,10 @@ fn read_rows(text: Str, project: Project) -> Survey {
   var survey = Survey(project), listed = Set<Square>()
   while rows.next() {
     if rows.row.all(cell => cell.is_blank()) { continue }
+    if holds_several_rows(rows.row) {
+      fail problem(rows, "a quotation mark makes the next rows part of this one's notes")
+    }
+
     square = Square { east: number(rows, "east"), north: number(rows, "north") }
     if not listed.add(square) { fail problem(rows, Refusal.repeated.message) }
 
@@ -52,6 +56,20 @@ fn check_header(rows: csv.Reader, project: Project) {
   if needed.first_where(name => not rows.names.has(name)) is some(name) {
     fail problem(rows, "the column \"{name}\" is missing")
   }
+}
+
+// In CSV, all that lies between two quotation marks is one cell, even if they were meant as ditto
+// marks. A real note may have several lines too, but they don't each have a square's numbers.
+fn holds_several_rows(row: [Text]) -> Bool {
+  if not row.any(text => text.has('\n')) { return false }
+
+  typed = row.join(",")
+  square_lines = typed.lines().count(line => {
+    numbers = line.split(',').filter(text => text.is_blank() or text.trim().to_int() is not none)
+    numbers.size >= row.size - 1
+  })
+
+  square_lines > 1
 }
 
 // Returns none for an unwalked square, whose visibility and counts are all blank.
