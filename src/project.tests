@@ -45,3 +45,8 @@ test "refuses a chronology that contradicts itself" {
   expect refusal("Inca", "Wari") == `"styles": each style needs a name of its own`
   expect refusal("Inca", " ") == `"styles": each style needs a name of its own`
 }
+
+test "a trailing space doesn't make a period's name its own" {
+  expect refusal("Late Horizon", "Middle Horizon ")
+    == `"periods": each period needs a name of its own`
+}

@@ -141,3 +141,16 @@ test "a quoted note may have several lines, with commas and numbers" {
     each("\"looted\n1990, 1995\"", "\"\n\"", "\"bags 1, 2\r\nrim, base, lug, 3, 4, shell, bone\"")
   expect entries(with_notes([note, note], each(0..=6))).size == 2
 }
+
+fn read_column(style: Str, heading: Str) -> List<Walked> {
+  project = Project { ..project_with(criteria), styles: [Style { name: style }] }
+  read_survey("east,north,visibility,walls,{heading}\n0,0,90,0,7", project).walked.values()
+}
+
+test "a style whose name ends in a space has a column" {
+  expect read_column("Wari ", "Wari ")[0].sherds == [7]
+}
+
+test "an accent may be one character in the project and two in the sheet" {
+  expect read_column("Chim\u{fa}", "Chimu\u{301}")[0].sherds == [7]
+}
