@@ -1,10 +1,14 @@
+import ./samples { spellings }
+
 const example: [u8] = embed "../example/project.json"
 
-// The message that the example gets after one edit.
-fn refusal(before: Str, after: Str) -> Text {
-  _ = Project.from_json(example.replace(before, after)) catch e { return "{e}" }
+fn outcome(source: [u8]) -> Text {
+  _ = Project.from_json(source) catch e { return "{e}" }
   "accepted"
 }
+
+// The message that the example gets after one edit.
+fn refusal(before: Str, after: Str) -> Text { outcome(example.replace(before, after)) }
 
 test "reads a project" {
   project = Project.from_json(example)
@@ -49,4 +53,14 @@ test "refuses a chronology that contradicts itself" {
 test "a trailing space doesn't make a period's name its own" {
   expect refusal("Late Horizon", "Middle Horizon ")
     == `"periods": each period needs a name of its own`
+}
+
+test "two periods or two styles can't share a name, however it's typed" {
+  (kind, first, second) =
+    each(("period", `"Middle Horizon"`, `"Late Horizon"`), ("style", `"Wari"`, `"Inca"`))
+  source = example
+    .replace("Chimú", "Moche")
+    .replace(first, json.encode(each(spellings())))
+    .replace(second, json.encode(each(spellings())))
+  expect outcome(source) == "\"{kind}s\": each {kind} needs a name of its own"
 }

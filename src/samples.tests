@@ -101,3 +101,11 @@ pub fn some_survey(seed: u64) -> Survey {
 
   survey_of(entries, rules)
 }
+
+// Ways to type one name, which a reader can't tell apart.
+pub fn spellings() -> List<Text> {
+  spaces = ["", " ", "\t", "\u{a0}"]
+  ["Chim\u{fa}", "Chimu\u{301}"].flat_map(
+    name => spaces.map(space => name + space) + spaces[1..].map(space => space + name)
+  )
+}

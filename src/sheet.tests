@@ -1,6 +1,6 @@
 import random
 import ./dating { Style }
-import ./samples { at, criteria, project_with }
+import ./samples { at, criteria, project_with, spellings }
 
 const header = "east,north,visibility,walls,fine,wide\n"
 
@@ -153,4 +153,18 @@ test "a style whose name ends in a space has a column" {
 
 test "an accent may be one character in the project and two in the sheet" {
   expect read_column("Chim\u{fa}", "Chimu\u{301}")[0].sherds == [7]
+}
+
+test "a style has its column, however the two are typed" {
+  expect read_column(each(spellings()), each(spellings()))[0].sherds == [7]
+}
+
+test "case and accents still tell a column from a style" {
+  expect read_column(each(spellings()), each("Chimu", "chimú")) fails SheetError { line: 1, .. }
+}
+
+test "spaces don't let a style take another column's counts" {
+  name = each("walls", "notes") + each(" ", "\u{a0}")
+  project = Project { ..project_with(criteria), styles: [Style { name }] }
+  expect read_survey("east,north,visibility,walls,notes", project) fails SheetError { line: 1, .. }
 }
