@@ -40,6 +40,8 @@ The spec leaves these open. Each says what the program does today.
   list a square in a dead end beside a shorter chain.
 - Clusters are numbered from 1, core ones first, in the order of their southernmost (and then
   westernmost) squares. Adding squares may renumber them.
+- Names of styles, periods and columns are the same if they differ only in the spaces around them, or
+  in whether an accented letter is one character or two. Case and accents count.
 - In a sheet, a style can't be called east, north, visibility, walls or notes.
 - A quoted note may have several lines. But if its quotes take in another square's row, as two ditto
   marks (") would, the sheet is refused.

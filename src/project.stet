@@ -1,5 +1,6 @@
 // What a project decides before it counts anything: its grid, chronology and definition of a site.
 import json { Json }
+import unicode
 import ./dating { Period, Style }
 import ./grid { Neighbors }
 
@@ -56,6 +57,11 @@ fn are_separate(periods: [Period]) -> Bool {
   }
 }
 
+// Names are compared in this form, since a reader can't see the spaces around one, or whether its
+// accents are characters of their own.
+pub fn plain_name(name: Str) -> Text { unicode.nfc(unicode.trim(name)) }
+
 fn are_distinct(names: [Text]) -> Bool {
-  Set.of(names).size == names.size and not names.any(name => name.is_blank())
+  plain = names.map(name => plain_name(name))
+  Set.of(plain).size == plain.size and not plain.any(name => name.is_empty())
 }

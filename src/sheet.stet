@@ -1,7 +1,7 @@
 // Reads a survey from a CSV sheet that has a row for each square and a column for each style.
 import csv
 import ./grid { Square }
-import ./project { Percent, Project }
+import ./project { Percent, Project, plain_name }
 import ./survey { Count, Refusal, Survey, Walked }
 
 pub data SheetError { line: Int, message: Text }
@@ -21,8 +21,9 @@ pub fn read_survey(text: Str, project: Project) -> Survey {
 
 fn read_rows(text: Str, project: Project) -> Survey {
   var rows = csv.named_reader(text, ',')
-  rows.rename_columns(name => name.trim())
-  check_header(rows, project)
+  rows.rename_columns(plain_name)
+  styles = project.styles.map(style => plain_name(style.name))
+  check_header(rows, styles)
 
   var survey = Survey(project), listed = Set<Square>()
   while rows.next() {
@@ -34,7 +35,7 @@ fn read_rows(text: Str, project: Project) -> Survey {
     square = Square { east: number(rows, "east"), north: number(rows, "north") }
     if not listed.add(square) { fail problem(rows, Refusal.repeated.message) }
 
-    entry = read_walked(rows, square, project) else continue
+    entry = read_walked(rows, square, styles) else continue
     survey.record(entry) catch refusal { fail problem(rows, refusal.message) }
   }
 
@@ -42,8 +43,7 @@ fn read_rows(text: Str, project: Project) -> Survey {
 }
 
 // An unknown column may be a misspelled style, whose sherds would be lost if it were skipped.
-fn check_header(rows: csv.Reader, project: Project) {
-  styles = project.styles.map(style => style.name)
+fn check_header(rows: csv.Reader, styles: [Text]) {
   if styles.first_where(name => fixed_columns.has(name) or name == notes_column) is some(name) {
     fail problem(rows, "the style \"{name}\" needs another name, since that column has its own use")
   }
@@ -73,15 +73,15 @@ fn holds_several_rows(row: [Text]) -> Bool {
 }
 
 // Returns none for an unwalked square, whose visibility and counts are all blank.
-fn read_walked(rows: csv.Reader, square: Square, project: Project) -> Walked? {
-  has_counts = not cell(rows, "walls").is_empty()
-    or project.styles.any(style => not cell(rows, style.name).is_empty())
+fn read_walked(rows: csv.Reader, square: Square, styles: [Text]) -> Walked? {
+  has_counts =
+    not cell(rows, "walls").is_empty() or styles.any(style => not cell(rows, style).is_empty())
   if not has_counts and cell(rows, "visibility").is_empty() { return none }
 
   visibility = Percent.of(number(rows, "visibility"))
     else fail problem(rows, "\"visibility\" has to be from 0 to 100")
   walls = count(rows, "walls")
-  Walked { square, visibility, walls, sherds: project.styles.map(style => count(rows, style.name)) }
+  Walked { square, visibility, walls, sherds: styles.map(style => count(rows, style)) }
 }
 
 fn count(rows: csv.Reader, column: Str) -> Count {
