@@ -1,5 +1,5 @@
 import ./designation { designate }
-import ./samples { mapped }
+import ./samples { at, mapped, survey_of, walked }
 
 fn report_on(rows: [Str]) -> Text {
   survey = mapped(rows)
@@ -44,4 +44,9 @@ test "a longer link has its length, and says why each square is unresolved" {
   expect report_on(["W?~W"]).contains(
     `"fewest_squares":2,"squares":[{"east":1,"north":0,"reason":"unwalked"},{"east":2,"north":0,"reason":"obscured"}]`
   )
+}
+
+test "a square that couldn't be seen has no density" {
+  survey = survey_of([walked(at(0, 0), 0, visibility: 0, walls: 3)])
+  expect render(designate(survey), survey).contains(`"sherds":{},"adjusted_density":null}`)
 }

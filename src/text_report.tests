@@ -1,6 +1,6 @@
 // These tests read a report back, and compare it with the survey and its designation.
 import ./designation { designate }
-import ./samples { at, mapped, some_survey }
+import ./samples { at, mapped, some_survey, survey_of, walked }
 
 data Section { title: Text, rows: List<(Text, Text)> }
 
@@ -97,4 +97,15 @@ test "each link reads back" (seed: u64) {
     expect numbers_in(shown.title) == [link.first + 1, link.second + 1, link.fewest_squares]
     expect shown.lists_unresolved(link.squares, survey)
   }
+}
+
+test "ground that couldn't be seen isn't said to have no pottery" {
+  hidden = [0, 2].map(east => walked(at(east, 0), 0, visibility: 0, walls: 3))
+  survey = survey_of(hidden + [walked(at(3, 0), 9), walked(at(5, 0), 0, walls: 3)])
+  sections = read_sections(render(designate(survey), survey))
+  expect sections.flat_map(shown => shown.values("Density")) == [
+    "unknown (core)",
+    "900 adjusted sherds per hectare, partly unknown (core)",
+    "0 adjusted sherds per hectare (core)",
+  ]
 }
