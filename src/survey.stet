@@ -89,8 +89,8 @@ pub proof fn poorer_visibility_never_lowers_density(
   claim adjusted_density(sherds, poorer, side) >= adjusted_density(sherds, better, side)
 }
 
-pub spec fn is_density_of(density: Int, entry: Walked, project: Project) -> Bool {
-  if entry.visibility == 0 { return density == 0 }
+pub spec fn is_density_of(reported: Int?, entry: Walked, project: Project) -> Bool {
+  density = reported else return entry.visibility == 0
 
   // The visible ground is in hundredths of a square metre, and a hectare has a million of those.
   visible = project.square_side_metres * project.square_side_metres * entry.visibility
