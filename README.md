@@ -34,7 +34,8 @@ sherds, dates nothing.
 | `max_gap_squares` | The longest chain of unwalked or obscured squares that's reported as able to join two sites, from 1 to 100. |
 
 Core squares join their core neighbors, and thin squares join thin ones. Only `core_density` uses
-adjusted numbers. The other criteria use raw counts.
+adjusted numbers. The other criteria use raw counts. A square with a visibility of 0 has no density,
+which is `unknown` in the text and `null` in the JSON.
 
 ### The squares
 [example/squares.csv](example/squares.csv) has a row for each square. Its columns are `east` and
@@ -92,8 +93,8 @@ Around that function, again for calls that return:
 - `Survey.record` accepts a square exactly when it's new and in range, has a count for each style
   and at most a billion sherds, and has none at a visibility of 0. It's stored as it was given, and
   a refusal changes nothing.
-- An adjusted density is the exact one, rounded down. Poorer visibility, short of none, never lowers
-  it.
+- A square has an adjusted density just when some of its ground was seen, and it's the exact one,
+  rounded down. Poorer visibility, short of none, never lowers it.
 - The text from `json_report.render` is JSON that holds every cluster and link of the designation,
   with the same classes, counts, periods and squares, and the right areas and densities.
 

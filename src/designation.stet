@@ -58,6 +58,9 @@ fn clusters_of_kind(survey: Survey, is_core: Bool) -> List<Cluster> {
   var entries = copy survey.walked
   entries.retain((_, entry) => entry.has_finds() and entry.is_core(project) == is_core)
   prove every square, entry in entries { survey.walked.get(square) == entry }
+  prove every square, entry in survey.walked {
+    entries.has(square) == (entry.has_finds() and counts_as_core(entry, project) == is_core)
+  }
 
   groups = joining.join(entries, project.criteria.neighbors)
   clusters = groups.map(group => Cluster(group, is_core, survey))

@@ -29,8 +29,10 @@ data SquareView {
   visibility: Int,
   walls: Int,
   sherds: Map<Text, Int>,
-  adjusted_density: Int,
+  adjusted_density: Int?,
 }
+
+SquareView is Json { writes_null = true }
 
 data LinkView { sites: List<Int>, fewest_squares: Int, squares: List<UnresolvedView> }
 data UnresolvedView { east: Int, north: Int, reason: Reason }

@@ -66,16 +66,17 @@ pub spec fn can_record(survey: Survey, entry: Walked) -> Bool {
 const square_metres_per_hectare = 10_000
 
 // Sherds per hectare of the ground that could be seen. It's rounded down, so it reaches a whole
-// number just when the exact density does.
-pub fn adjusted_density(sherds: Count, visibility: Percent, side: Metres) -> Int {
-  claim result >= 0
-  claim if visibility > 0 {
-    result * visibility * side * side
-      <= sherds * 1_000_000
-      < (result + 1) * visibility * side * side
+// number just when the exact density does. Returns none if no ground could be seen.
+pub fn adjusted_density(sherds: Count, visibility: Percent, side: Metres) -> Int? {
+  claim (result is none) == (visibility == 0)
+  claim if result is some(density) {
+    density >= 0
+      and density * visibility * side * side
+        <= sherds * 1_000_000
+        < (density + 1) * visibility * side * side
   }
 
-  if visibility == 0 { return 0 }
+  if visibility == 0 { return none }
   sherds * square_metres_per_hectare * 100 / (side * side * visibility)
 }
 
@@ -86,7 +87,9 @@ pub proof fn poorer_visibility_never_lowers_density(
   side: Metres,
 ) {
   require 0 < poorer <= better
-  claim adjusted_density(sherds, poorer, side) >= adjusted_density(sherds, better, side)
+  claim adjusted_density(sherds, poorer, side) is some(higher)
+    and adjusted_density(sherds, better, side) is some(lower)
+    and higher >= lower
 }
 
 pub spec fn is_density_of(reported: Int?, entry: Walked, project: Project) -> Bool {
@@ -97,7 +100,7 @@ pub spec fn is_density_of(reported: Int?, entry: Walked, project: Project) -> Bo
   density * visible <= entry.sherds.sum() * 1_000_000 < (density + 1) * visible
 }
 
-pub fn Walked.density(self, project: Project) -> Int {
+pub fn Walked.density(self, project: Project) -> Int? {
   claim is_density_of(result, self, project)
 
   adjusted_density(@total_sherds(), @visibility, project.square_side_metres)
@@ -113,7 +116,7 @@ pub spec fn counts_as_core(entry: Walked, project: Project) -> Bool {
 pub fn Walked.is_core(self, project: Project) -> Bool {
   claim result == counts_as_core(self, project)
 
-  @walls > 0 or @density(project) >= project.criteria.core_density
+  @walls > 0 or (@density(project) is some(density) and density >= project.criteria.core_density)
 }
 
 // Whether walking this square could still show that it's core: nobody has, or they saw too little.

@@ -36,11 +36,12 @@ fn summary(clusters: [Cluster], survey: Survey) -> Text {
 fn cluster_rows(cluster: Cluster, survey: Survey) -> List<(Text, Text)> {
   squares = cluster.squares.map(entry => entry.square).sorted_by(square => square.sort_key())
   styles = cluster.pottery.filter(lot => lot.sherds > 0).map(lot => "{lot.style.name} {lot.sherds}")
+  kind = if cluster.is_core { "core" } else { "thin" }
 
   var rows: List<(Text, Text)> = [
     ("Squares", labels(squares)),
     ("Area", "{cluster.area(survey.project)} m²"),
-    ("Density", density_range(cluster, survey)),
+    ("Density", "{density_range(cluster, survey)} ({kind})"),
     ("Walls", "{cluster.walls}"),
     ("Sherds", if styles.is_empty() { "0" } else { "{cluster.sherds} ({styles.join(", ")})" }),
   ]
@@ -49,11 +50,11 @@ fn cluster_rows(cluster: Cluster, survey: Survey) -> List<(Text, Text)> {
 }
 
 fn density_range(cluster: Cluster, survey: Survey) -> Text {
-  densities = cluster.squares.map(entry => entry.density(survey.project))
-  low = densities.min() else panic("a cluster has a square")
-  high = densities.max() else panic("a cluster has a square")
+  densities = cluster.squares.filter_map(entry => entry.density(survey.project))
+  (some(low), some(high)) = (densities.min(), densities.max()) else return "unknown"
   range = if low == high { "{low}" } else { "{low} to {high}" }
-  "{range} adjusted sherds per hectare ({if cluster.is_core { "core" } else { "thin" }})"
+  caveat = if densities.size < cluster.squares.size { ", partly unknown" } else { "" }
+  "{range} adjusted sherds per hectare{caveat}"
 }
 
 fn period_row(support: PeriodSupport) -> (Text, Text) {

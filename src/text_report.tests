@@ -70,10 +70,12 @@ test "each cluster reads back" (seed: u64) {
       },
     ]
 
-    var densities = entries.map(entry => entry.density(survey.project)).sorted()
+    var densities = entries.filter_map(entry => entry.density(survey.project)).sorted()
     densities.dedup()
     if densities.size > 2 { densities.remove_range(1, densities.size - 1) }
     expect shown.numbers("Density") == densities
+    expect shown.values("Density")[0].contains("unknown")
+      == entries.any(entry => entry.visibility == 0)
     expect shown.values("Density")[0].ends_with(if cluster.is_core { "(core)" } else { "(thin)" })
 
     for heading in ["Confirmed", "Possible"] {
