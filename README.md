@@ -46,13 +46,11 @@ A square is unwalked if it has no row, or if its visibility and counts are all b
 you looked and found nothing. A partly blank row, an unknown column or a repeated square is refused.
 
 ## Using the library
-From a module in src/:
+In your own Stet project, run `stet add DIR survey/site_designation`, where DIR is this folder.
+[site_designation.stet](site_designation.stet) has all that you can then import.
 
 ```stet
-import ./designation { designate }
-import ./grid { Square }
-import ./project { Project }
-import ./survey { Survey, Walked }
+import survey/site_designation { Project, Square, Survey, Walked, designate }
 
 pub fn count_sites(project_json: Str) -> Int {
   var survey = Survey(Project.from_json(project_json))
@@ -65,9 +63,9 @@ pub fn count_sites(project_json: Str) -> Int {
 }
 ```
 
-`sheet.read_survey` builds a survey from CSV. A `Cluster` (src/cluster.stet) has its squares, totals,
-periods and unresolved neighbors, and a `Link` (src/links.stet) has the squares that could join two
-sites.
+`read_survey` builds a survey from CSV, and `render_text` and `render_json` write the reports. A
+`Cluster` (src/cluster.stet) has its squares, totals, periods and unresolved neighbors, and a `Link`
+(src/links.stet) has the squares that could join two sites.
 
 ## What's proved
 Whenever `designate` returns, for any survey:

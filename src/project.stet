@@ -49,7 +49,9 @@ pub data Project {
 pub Project is Json
 
 // A misspelled name fails, so that a criterion can't be dropped without notice.
-pub fn Project.from_json(source: [u8]) -> Project { json.decode_strict<Project>(source) }
+pub fn Project.from_json(source: [u8]) -> Project fails json.Error {
+  json.decode_strict<Project>(source)
+}
 
 fn are_separate(periods: [Period]) -> Bool {
   every i in 0..periods.size {

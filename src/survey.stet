@@ -39,7 +39,7 @@ pub table Refusal   | message: Str {
 
 pub fn Survey.new(take project: Project) -> Survey { Survey { project } }
 
-pub fn Survey.record(edit self, take entry: Walked) {
+pub fn Survey.record(edit self, take entry: Walked) fails Refusal {
   claim if succeeds { @walked.values() == (old @walked).values() + [old entry] }
   claim if fails { identical(self, old self) }
   claim succeeds == can_record(old self, old entry)

@@ -1,0 +1,68 @@
+// Decides which clusters of surface finds meet a survey's definition of a site.
+//
+// Start with `Project.from_json`. Build a survey with `read_survey`, or with `Survey(project)` and
+// `Survey.record`, and pass it to `designate`.
+
+pub module
+
+import ./src/cluster
+import ./src/dating
+import ./src/designation
+import ./src/grid
+import ./src/json_report
+import ./src/links
+import ./src/project
+import ./src/sheet
+import ./src/survey
+import ./src/text_report
+
+// What a project decides.
+pub type Project = project.Project
+pub type Criteria = project.Criteria
+pub type Neighbors = grid.Neighbors
+pub type Period = dating.Period
+pub type Style = dating.Style
+pub type Years = dating.Years
+
+// What its crews record.
+pub type Survey = survey.Survey
+pub type Walked = survey.Walked
+pub type Square = grid.Square
+pub type Refusal = survey.Refusal
+pub type SheetError = sheet.SheetError
+
+// The answer.
+pub type Designation = designation.Designation
+pub type Cluster = cluster.Cluster
+pub type Class = cluster.Class
+pub type Pottery = dating.Pottery
+pub type PeriodSupport = dating.PeriodSupport
+pub type Status = dating.Status
+pub type Link = links.Link
+
+// The numbers and lists that have rules of their own.
+pub type Count = survey.Count
+pub type GapWidth = project.GapWidth
+pub type Metres = project.Metres
+pub type Percent = project.Percent
+pub type Positive = project.Positive
+pub type Periods = project.Periods
+pub type Styles = project.Styles
+
+// Reads a CSV sheet that has a row for each square and a column for each style.
+pub fn read_survey(text: Str, rules: Project) -> Survey fails SheetError {
+  sheet.read_survey(text, rules)
+}
+
+// Finds a survey's clusters, and the unwalked ground that could join its sites.
+pub fn designate(recorded: Survey) -> Designation { designation.designate(recorded) }
+
+// The report for people. `found` has to be the designation of this very survey.
+pub fn render_text(found: Designation, recorded: Survey) -> Text {
+  text_report.render(found, recorded)
+}
+
+// The report for programs. `found` has to be the designation of this very survey.
+pub fn render_json(found: Designation, recorded: Survey) -> Text {
+  json_report.render(found, recorded)
+}
