@@ -50,3 +50,10 @@ test "a square that couldn't be seen has no density" {
   survey = survey_of([walked(at(0, 0), 0, visibility: 0, walls: 3)])
   expect render(designate(survey), survey).contains(`"sherds":{},"adjusted_density":null}`)
 }
+
+test "a cluster's squares are in the grid's order, and not the order they were joined in" {
+  report = json.parse(report_on(["777", "7.7"]))
+  squares = report.at("clusters").item(0).at("squares").items()
+  expect squares.map(square => at(square.at("east").int(), square.at("north").int()))
+    == [at(0, 0), at(2, 0), at(0, 1), at(1, 1), at(2, 1)]
+}

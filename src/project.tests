@@ -64,3 +64,25 @@ test "two periods or two styles can't share a name, however it's typed" {
     .replace(second, json.encode(each(spellings())))
   expect outcome(source) == "\"{kind}s\": each {kind} needs a name of its own"
 }
+
+test "no criterion has a default" {
+  name = each(
+    "square_side_metres",
+    "neighbors",
+    "core_density",
+    "min_visibility",
+    "site_min_squares",
+    "site_min_sherds",
+    "scatter_min_finds",
+    "period_min_sherds",
+    "max_gap_squares",
+  )
+  text = example.utf8_lossy()
+  lines = text.lines().filter(line => not line.contains(name)).map(line => line.trim())
+  expect outcome(lines.join("").replace(`,}`, `}`)).ends_with("{name}\": is needed")
+}
+
+test "walls make no site unless the project says how many" {
+  project = Project.from_json(example.replace(`"site_min_walls": 2,`, ""))
+  expect project.criteria.site_min_walls is none
+}

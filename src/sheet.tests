@@ -168,3 +168,8 @@ test "spaces don't let a style take another column's counts" {
   project = Project { ..project_with(criteria), styles: [Style { name }] }
   expect read_survey("east,north,visibility,walls,notes", project) fails SheetError { line: 1, .. }
 }
+
+test "a blank row doesn't end the sheet" {
+  found = entries("{header}0,0,90,0,1,0\n{each("", ",,,,,", " , , , , , ")}\n1,0,90,0,1,0\n")
+  expect found.map(entry => entry.square) == [at(0, 0), at(1, 0)]
+}

@@ -37,7 +37,11 @@ pub table Refusal   | message: Str {
   unseen_sherds     | "sherds were counted, so the visibility can't be 0"
 }
 
-pub fn Survey.new(take project: Project) -> Survey { Survey { project } }
+pub fn Survey.new(take project: Project) -> Survey {
+  claim result.project == old project and result.walked.is_empty()
+
+  Survey { project }
+}
 
 pub fn Survey.record(edit self, take entry: Walked) fails Refusal {
   claim if succeeds { @walked.values() == (old @walked).values() + [old entry] }
