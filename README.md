@@ -14,7 +14,7 @@ command.
 
 The first report is in [example/report.txt](example/report.txt). The JSON also has each square's
 counts and adjusted density. The exit code is 1 for a mistake in a file, 2 for a wrong option or a
-file that can't be read as UTF-8, and 3 if output was lost.
+file that can't be read as UTF-8, and 3 if output was lost. A closed pipe ends it with 141.
 
 ### The project
 [example/project.json](example/project.json) gives the side of a square in whole metres (up to
@@ -36,6 +36,9 @@ sherds, dates nothing.
 Core squares join their core neighbors, and thin squares join thin ones. Only `core_density` uses
 adjusted numbers. The other criteria use raw counts. A square with a visibility of 0 has no density,
 which is `unknown` in the text and `null` in the JSON.
+
+Keep `max_gap_squares` small. At 100, each site in open, unwalked ground takes about 5 MB of memory,
+and 100 sites within reach of each other can make a report of over 300 MB.
 
 ### The squares
 [example/squares.csv](example/squares.csv) has a row for each square. Its columns are `east` and
@@ -88,6 +91,7 @@ Whenever `designate` returns, for any survey:
   least its sherds and walls, at the same or a poorer visibility, whatever turns up elsewhere.
 
 Around that function, again for calls that return:
+- A new survey has the project that it was given, and no squares.
 - `Survey.record` accepts a square exactly when it's new and in range, has a count for each style
   and at most a billion sherds, and has none at a visibility of 0. It's stored as it was given, and
   a refusal changes nothing.
@@ -104,6 +108,8 @@ returns without a panic, or how long it takes.
   cases.
 - That the command prints the report for the files that it was given, and its exit codes. Scripts
   run it on a valley of 250,000 squares, and with every chain limit from 1 to 100.
+- That the functions of site_designation.stet just pass each call on to the code in src/. A script
+  adds the library to a new project, and runs the example above.
 - That the order of the rows doesn't matter.
 - How clusters are numbered, that reports list squares in the grid's order, and that no list of
   unwalked or obscured squares has one twice.
