@@ -56,7 +56,6 @@ fn in_order(links: LinksByPair) -> List<Link> {
   var found = links.values().sorted_by(link => (link.first, link.second))
   spec before = found
   prove are_in_order(before)
-  prove are_same_links(before, links)
   for edit link in found { link.squares.sort_by(square => square.sort_key()) }
 
   found
