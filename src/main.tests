@@ -80,3 +80,14 @@ test "--json prints JSON" with scenarios {
     expect report.contains(`"walls":0,"total_sherds":32,"sherds":{"Wari":5,"Chimú":8,"plain":19}`)
   })
 }
+
+const header = "east,north,visibility,walls,Gallinazo,Wari,Chimú,Inca,plain"
+
+test "ditto marks don't hide a row that has dashes for counts" with scenarios {
+  with_example(() => {
+    write_file("squares.csv", "{header},notes\n1,0,90,0,0,0,0,0,0,\"\n2,0,90,3,-,9,-,-,40,\"\n")
+    ended = run_command("project.json squares.csv")
+    expect ended.exit_code == 1 and ended.stdout == ""
+    expect ended.stderr.starts_with("designate: squares.csv: line 2: a quotation mark")
+  })
+}
