@@ -136,6 +136,48 @@ test "whatever is typed in the notes, a sheet is refused or every square is read
   expect found.map(entry => entry.square) == [at(1, 0), at(2, 0), at(3, 0)]
 }
 
+const typed_counts: List<Text> = ["0", "3", "", "-", "c. 40"]
+
+// With no styles, a row has as few commas as it can.
+fn read_without_styles(text: Str) -> Survey {
+  read_survey(text, Project { ..project_with(criteria), styles: [] })
+}
+
+fn line_with_note(take cells: List<Text>, column: Size, note: Str) -> Text {
+  cells.insert(column, note)
+  cells.join(",")
+}
+
+test "a row with a cell for each column is read, or the sheet is refused" {
+  column = each(0..=4)
+
+  // The row above may stop short anywhere after its note.
+  var above: List<Text> = ["1", "0", "90", "0"]
+  above.truncate(each(column..=4))
+  start = line_with_note(fixed_columns, column, "notes")
+    + "\n"
+    + line_with_note(above, column, each(typed_notes))
+    + each("\n", "\r\n", "\r")
+
+  for typed_at in 0..4 {
+    for typed in typed_counts {
+      for note in typed_notes {
+        var cells: List<Text> = ["2", "5", "80", "7"]
+        cells[typed_at] = typed
+        survey = read_without_styles(
+          start + line_with_note(cells, column, note)
+        ) catch SheetError(_) {
+          continue
+        }
+
+        expect survey.walked.any((square, entry) => {
+          "{square.east},{square.north},{entry.visibility},{entry.walls}" == cells.join(",")
+        })
+      }
+    }
+  }
+}
+
 test "a quoted note may have several lines, with commas and numbers" {
   note =
     each("\"looted\n1990, 1995\"", "\"\n\"", "\"bags 1, 2\r\nrim, base, lug, 3, 4, shell, bone\"")
