@@ -29,6 +29,11 @@ The spec leaves these open. Each says what the program does today.
 9. **Should a link list a square that a chain doesn't need?** It does. A chain may detour or double
    back, so with a limit of 3 or more a link can list a dead end, or ground on the far side of a
    site. The alternative is to list only the shortest chains, and miss the longer ways round.
+10. **May a note with fewer than four commas be refused, if it could hide a row?** It is, because
+   the limit of four commas doesn't keep rule 8 when `notes` is the second, third or fourth column.
+   Under `east,north,notes,visibility,walls`, the short row `1,0,"` and the full row `2,0,",90,3`
+   would be read as one, with three walls in (1,0). So a note is also refused if its last line is a
+   whole row of the sheet. With `notes` in any other column, only the limit of four commas applies.
 
 ## Rules that must always hold
 1. No square is in two clusters, and every square with finds is in one.
@@ -40,6 +45,8 @@ The spec leaves these open. Each says what the program does today.
 6. A cluster is a site exactly when it meets our criteria. Poor visibility never counts against
    the pottery that we did find, and finding more never costs us a site.
 7. The order in which we list the squares doesn't change the answer.
+8. A row with a cell for each column is never lost inside another row's note: it's read, or the
+   sheet is refused.
 
 ## Other rules
 - Wall counts aren't adjusted for visibility, since walls stand above the ground cover.
@@ -52,5 +59,3 @@ The spec leaves these open. Each says what the program does today.
 - Names of styles, periods and columns are the same if they differ only in the spaces around them, or
   in whether an accented letter is one character or two. Case and accents count.
 - In a sheet, a style can't be called east, north, visibility, walls or notes.
-- A quoted note may have several lines. But if its quotes take in another square's row, as two ditto
-  marks (") would, the sheet is refused.

@@ -48,6 +48,12 @@ style, and `notes` if you like. Coordinates and a square's counts can be up to a
 A square is unwalked if it has no row, or if its visibility and counts are all blank. Write 0 where
 you looked and found nothing. A partly blank row, an unknown column or a repeated square is refused.
 
+A row is also refused if any one cell holds both a line break and four or more commas, since a
+quotation mark, such as a ditto mark, may have taken in other rows. If `notes` is the second, third
+or fourth column, so is a note of several lines whose last has just one comma for each column before
+`notes`, as that line is then a whole row. To have a real note accepted, put it on one line, or use
+semicolons for its commas.
+
 ## Using the library
 In your own Stet project, run `stet add DIR survey/site_designation`, where DIR is this folder.
 [site_designation.stet](site_designation.stet) has all that you can then import.

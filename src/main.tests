@@ -83,11 +83,36 @@ test "--json prints JSON" with scenarios {
 
 const header = "east,north,visibility,walls,Gallinazo,Wari,Chimú,Inca,plain"
 
+const stray_quote = "squares.csv: line 2: a quotation mark may have taken in other rows. "
+  + "Remove any stray one. If this is a real note, put it on one line, or use semicolons for its commas"
+
 test "ditto marks don't hide a row that has dashes for counts" with scenarios {
   with_example(() => {
     write_file("squares.csv", "{header},notes\n1,0,90,0,0,0,0,0,0,\"\n2,0,90,3,-,9,-,-,40,\"\n")
-    ended = run_command("project.json squares.csv")
-    expect ended.exit_code == 1 and ended.stdout == ""
-    expect ended.stderr.starts_with("designate: squares.csv: line 2: a quotation mark")
+    expect run_command("project.json squares.csv") == refused(1, stray_quote)
+  })
+}
+
+test "a note of two lines may have three commas, but not four" with scenarios {
+  start = "{header},notes\n0,0,90,0,0,0,0,0,1,\"rim, base, lug\nshell, bone"
+  with_example(() => {
+    write_file("squares.csv", "{start}, ash\"\n")
+    expect run_command("project.json squares.csv") == refused(1, stray_quote)
+
+    write_file("squares.csv", "{start}\"\n1,0,90,0,0,0,0,0,2,\"bags 1, 2, 3, 4, 5, 6\"\n")
+    stdout = """
+      2 squares walked, with 3 sherds and 0 walls
+      0 sites, 0 scatters and 1 cluster of isolated finds
+
+      Cluster 1: isolated finds
+        Squares    (0,0) (1,0)
+        Area       800 m²
+        Density    27 to 55 adjusted sherds per hectare (thin)
+        Walls      0
+        Sherds     3 (plain 3)
+        Unwalked   (-1,-1) (0,-1) (1,-1) (2,-1) (-1,0) (2,0) (-1,1) (0,1) (1,1) (2,1)
+
+      """
+    expect run_command("project.json squares.csv") == CommandResult { stdout }
   })
 }

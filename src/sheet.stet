@@ -21,16 +21,14 @@ pub fn read_survey(text: Str, project: Project) -> Survey {
 
 fn read_rows(text: Str, project: Project) -> Survey {
   var rows = csv.named_reader(text, ',')
+  check_quotes(rows, rows.names)
   rows.rename_columns(plain_name)
   styles = project.styles.map(style => plain_name(style.name))
   check_header(rows, styles)
 
   var survey = Survey(project), listed = Set<Square>()
-  while rows.next() {
+  while next_row(edit rows) {
     if rows.row.all(cell => cell.is_blank()) { continue }
-    if holds_several_rows(rows.row) {
-      fail problem(rows, "a quotation mark makes the next rows part of this one's notes")
-    }
 
     square = Square { east: number(rows, "east"), north: number(rows, "north") }
     if not listed.add(square) { fail problem(rows, Refusal.repeated.message) }
@@ -58,18 +56,35 @@ fn check_header(rows: csv.Reader, styles: [Text]) {
   }
 }
 
+fn next_row(edit rows: csv.Reader) -> Bool {
+  has_row = rows.next() catch e {
+    // A stray quotation mark may be why the row is malformed, so look at what was read of it.
+    check_quotes(rows, rows.row)
+    fail e
+  }
+
+  if has_row { check_quotes(rows, rows.row) }
+  has_row
+}
+
+const quote_message = "a quotation mark may have taken in other rows. Remove any stray one. "
+  + "If this is a real note, put it on one line, or use semicolons for its commas"
+
+fn check_quotes(rows: csv.Reader, cells: [Text]) {
+  for column, text in cells {
+    if may_hide_a_row(text, column) { fail problem(rows, quote_message) }
+  }
+}
+
 // In CSV, all that lies between two quotation marks is one cell, even if they were meant as ditto
-// marks. A real note may have several lines too, but they don't each have a square's numbers.
-fn holds_several_rows(row: [Text]) -> Bool {
-  if not row.any(text => text.has('\n')) { return false }
+// marks. A row with notes has at least four commas, so that many lie between its mark and the next.
+fn may_hide_a_row(text: Str, column: Int) -> Bool {
+  last_break = text.bytes.find_last_where(byte => byte is '\n' | '\r') else return false
+  if text.count(",") >= 4 { return true }
 
-  typed = row.join(",")
-  square_lines = typed.lines().count(line => {
-    numbers = line.split(',').filter(text => text.is_blank() or text.trim().to_int() is not none)
-    numbers.size >= row.size - 1
-  })
-
-  square_lines > 1
+  // There are fewer if the row stopped short. The cell then ends with the start of the next row,
+  // which has a comma for each column before this one.
+  column > 0 and text[last_break..].count(",") == column
 }
 
 // Returns none for an unwalked square, whose visibility and counts are all blank.

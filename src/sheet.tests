@@ -109,7 +109,7 @@ test "a damaged sheet is read or refused, with no panic" (position: u8, damage: 
 
 test "ditto marks in the notes don't hide a square" {
   text = "{header.trim()},notes\n0,0,90,0,1,0,maize\n1,0,90,0,1,0,\"\n2,0,90,5,100,0,\"\n"
-  expect refusal(text) == "line 3: a quotation mark makes the next rows part of this one's notes"
+  expect refusal(text) == "line 3: {quote_message}"
 }
 
 // A sheet with a row for each note. The notes go in as they are, with no quotes added.
@@ -178,10 +178,37 @@ test "a row with a cell for each column is read, or the sheet is refused" {
   }
 }
 
-test "a quoted note may have several lines, with commas and numbers" {
-  note =
-    each("\"looted\n1990, 1995\"", "\"\n\"", "\"bags 1, 2\r\nrim, base, lug, 3, 4, shell, bone\"")
-  expect entries(with_notes([note, note], each(0..=6))).size == 2
+test "a quoted note may have several lines and three commas, or one line and any number" {
+  note = each("1990, 1995\nlooted", "\n", "bags 1, 2, 3, 4\r\nrim", "bags 1, 2, 3, 4, 5, 6, 7, 8")
+  quoted = "\"{note}\""
+  expect entries(with_notes([quoted, quoted], each(0..=6))).size == 2
+}
+
+test "a note with a line break and four commas is refused, at the line where its row begins" {
+  before = each(0..=4)
+  note = "\"{"rim, ".repeat(before)}{each("\n", "\r\n", "\r")}{"lug, ".repeat(4 - before)}\""
+  expect refusal(with_notes(["\"two\nlines\"", note], each(0..=6))) == "line 4: {quote_message}"
+}
+
+test "a note with fewer commas is refused only if its last line is a whole row of the sheet" {
+  column = each(0..=6)
+  commas = each(1..=3)
+  text = with_notes(["\"looted\n1990{", 1995".repeat(commas)}\""], column)
+  is_whole_row = text.lines()[2].split(',').count() == 7
+  expect refusal(text) == if is_whole_row { "line 2: {quote_message}" } else { "accepted" }
+}
+
+test "a row that stops at its ditto mark doesn't take the next row's finds" {
+  expect refusal("east,north,notes,visibility,walls,fine,wide\n1,0,\"\n2,0,\",90,3,9,40\n")
+    == "line 2: {quote_message}"
+}
+
+test "the quotation mark is blamed in any cell, even of the header or a malformed row" {
+  expect refusal("{header.trim()},\"notes\n0,0,90,0,1,0,\"\n") == "line 1: {quote_message}"
+
+  ending = each(`"`, `",7`, `"maize"`)
+  expect refusal("{header}0,0,90,{each("0,1,", "")}\"\n1,0,90,0,1,{ending}\n")
+    == "line 2: {quote_message}"
 }
 
 fn read_column(style: Str, heading: Str) -> List<Walked> {
