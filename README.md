@@ -37,6 +37,9 @@ Core squares join their core neighbors, and thin squares join thin ones. Only `c
 adjusted numbers. The other criteria use raw counts. A square with a visibility of 0 has no density,
 which is `unknown` in the text and `null` in the JSON.
 
+When two sites could be joined by "as few as" so many squares, that counts only chains that avoid
+other sites. Fewer may join them by way of a third.
+
 Keep `max_gap_squares` small. At 100, each site in open, unwalked ground takes about 5 MB of memory,
 and 100 sites within reach of each other can make a report of over 300 MB.
 
