@@ -1,6 +1,7 @@
 // One cluster of squares: what was found there, and whether that makes it a site.
 import ./dating { PeriodSupport, Pottery, has_sherds_from, is_support_for, lies_within, reaches }
 import ./grid { Square, touches }
+import ./joining
 import ./project { Criteria, Project }
 import ./survey { Survey, Walked, is_unknown }
 
@@ -24,6 +25,10 @@ pub data Cluster {
   // The unwalked and obscured squares that are in or beside it, in the grid's order. Until there
   // are none, the cluster may be larger than it looks.
   unresolved: List<Square>,
+  // Its squares that are core only because so little of their ground was seen, in the grid's order.
+  doubtful: List<Square>,
+  // How many sites its other squares would make. It's 0 for a cluster that isn't a site.
+  sites_without_doubtful: Int,
 }
 
 pub fn classify(
@@ -145,8 +150,27 @@ pub fn Cluster.new(take squares: List<Walked>, is_core: Bool, survey: Survey) ->
 
   periods = supported_periods(pottery, project)
   unresolved = unresolved_around(squares, survey)
+  doubtful = doubtful_among(squares, project)
+  sites_without_doubtful = if class != :site {
+    0
+  } else if doubtful.is_empty() {
+    1
+  } else {
+    count_firm_sites(squares, project)
+  }
 
-  Cluster { class, is_core, squares, sherds, walls, pottery, periods, unresolved }
+  Cluster {
+    class,
+    is_core,
+    squares,
+    sherds,
+    walls,
+    pottery,
+    periods,
+    unresolved,
+    doubtful,
+    sites_without_doubtful,
+  }
 }
 
 // In square metres.
@@ -176,6 +200,25 @@ fn unresolved_around(squares: [Walked], survey: Survey) -> List<Square> {
   }
 
   found.keys().sorted_by(square => square.sort_key())
+}
+
+fn doubtful_among(squares: [Walked], project: Project) -> List<Square> {
+  doubtful = squares.filter(entry => entry.is_doubtful(project))
+  doubtful.map(entry => entry.square).sorted_by(square => square.sort_key())
+}
+
+// The sites that these core squares make once the doubtful ones are left out.
+fn count_firm_sites(squares: [Walked], project: Project) -> Int {
+  var firm = Map<Square, Walked>()
+  for entry in squares {
+    if not entry.is_doubtful(project) { firm[entry.square] = entry }
+  }
+
+  joining.join(firm, project.criteria.neighbors).count(piece => {
+    sherds = piece.sum(entry => entry.total_sherds())
+    walls = piece.sum(entry => entry.walls)
+    classify(true, piece.size, sherds, walls, project.criteria) == :site
+  })
 }
 
 pub spec fn share_no_square(clusters: [Cluster]) -> Bool {

@@ -54,3 +54,34 @@ test "sites in a far corner of the grid have unwalked ground beyond it" {
   found = designate(survey_of(sites, Criteria { ..criteria, max_gap_squares: 3 }))
   expect found.links.size == 1 and found.links[0].squares.has(at(edge, edge + sign))
 }
+
+// One sherd is too few at this visibility, so `*` is doubtful.
+const wary = Criteria { ..criteria, min_visibility: 30 }
+
+fn sites_left(rows: [Str], rules: Criteria = wary) -> List<Int> {
+  designate(mapped(rows, rules)).clusters.map(found => found.sites_without_doubtful)
+}
+
+test "without its doubtful squares, each piece of a site is judged on its own finds" {
+  expect sites_left(["W*W*66"]) == [3]
+  expect sites_left(["W*65*9"]) == [1]
+  expect sites_left(["9*9"]) == [0]
+  expect sites_left(["65*"]) == [0]
+  expect sites_left(["************"]) == [0]
+  expect sites_left(["W*66*W"], Criteria { ..wary, site_min_walls: none }) == [1]
+}
+
+test "a site with no doubtful squares counts as one, and any other cluster as none" {
+  expect sites_left(["W.9.9*.*.4444"]) == [1, 0, 0, 0, 0]
+}
+
+test "the rest of a site is joined by the project's neighbor rule" {
+  expect sites_left([".W", "W*"]) == [2]
+  expect sites_left([".W", "W*"], Criteria { ..wary, neighbors: :edges_and_corners }) == [1]
+  expect sites_left(["555", "W*W"]) == [1]
+}
+
+test "doubtful squares are in the grid's order, and not the order they were joined in" {
+  expect designate(mapped(["*7*", "7.*"], wary)).clusters[0].doubtful
+    == [at(2, 0), at(0, 1), at(2, 1)]
+}

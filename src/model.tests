@@ -17,6 +17,7 @@ table Ground | visibility: Int | walls: Int | fine: Int | wide: Int {
   empty      | 100             | 0          | 0         | 0
   overgrown  | 10              | 0          | 0         | 0
   glimpsed   | 25              | 0          | 0         | 1
+  lucky      | 20              | 0          | 1         | 0
   thin       | 100             | 0          | 2         | 2
   half_seen  | 50              | 0          | 1         | 2
   rich       | 100             | 0          | 0         | 9
@@ -64,9 +65,9 @@ fn Valley.ground_at(self, square: Square) -> Ground {
 type Kind = core | thin | nothing
 
 table kind_of(ground: Ground) -> Kind {
-  :half_seen or :rich or :wall or :ruin => :core
-  :glimpsed or :thin                    => :thin
-  else                                  => :nothing
+  :lucky or :half_seen or :rich or :wall or :ruin => :core
+  :glimpsed or :thin => :thin
+  else               => :nothing
 }
 
 fn Valley.is_unknown(self, square: Square) -> Bool {
@@ -106,19 +107,30 @@ data Expected {
   counts: List<Int>,
   periods: List<Text>,
   unresolved: List<Square>,
+  doubtful: List<Square>,
+  sites_without_doubtful: Int,
+}
+
+fn Valley.pieces(self, allowed: [Square]) -> List<List<Square>> {
+  var pieces = List<List<Square>>()
+  for start in allowed {
+    if not pieces.any(earlier => earlier.has(start)) { pieces.push(@spread([start], allowed)) }
+  }
+
+  pieces
 }
 
 fn Valley.expected_clusters(self) -> List<Expected> {
-  var clusters = List<Expected>()
-  for kind in [Kind.core, Kind.thin] {
+  [Kind.core, Kind.thin].flat_map(kind => {
     allowed = region.filter(square => kind_of(@ground_at(square)) == kind)
-    for start in allowed {
-      if clusters.any(earlier => earlier.squares.has(start)) { continue }
-      clusters.push(@expected_cluster(@spread([start], allowed), kind))
-    }
-  }
+    @pieces(allowed).map(squares => @expected_cluster(squares, kind))
+  })
+}
 
-  clusters
+fn Valley.has_enough_for_a_site(self, squares: [Square]) -> Bool {
+  ground = squares.map(square => @ground_at(square))
+  ground.sum(each => each.walls) >= 2
+    or (squares.size >= 2 and ground.sum(each => each.fine + each.wide) >= 12)
 }
 
 fn Valley.expected_cluster(self, squares: [Square], kind: Kind) -> Expected {
@@ -126,7 +138,7 @@ fn Valley.expected_cluster(self, squares: [Square], kind: Kind) -> Expected {
   fine = ground.sum(each => each.fine)
   wide = ground.sum(each => each.wide)
   walls = ground.sum(each => each.walls)
-  is_site = kind == :core and (walls >= 2 or (squares.size >= 2 and fine + wide >= 12))
+  is_site = kind == :core and @has_enough_for_a_site(squares)
   class: Class = if is_site {
     :site
   } else if fine + wide + walls >= 4 {
@@ -143,7 +155,17 @@ fn Valley.expected_cluster(self, squares: [Square], kind: Kind) -> Expected {
   if wide > 0 { periods.push("late possible 0 {wide}") }
 
   unresolved = region.filter(square => @is_unknown(square) and @is_near(square, squares))
-  Expected { class, squares, counts: [fine, wide, fine + wide, walls], periods, unresolved }
+  doubtful = squares.filter(square => @ground_at(square) == :lucky)
+  pieces = @pieces(squares.filter(square => is_site and not doubtful.has(square)))
+  Expected {
+    class,
+    squares,
+    counts: [fine, wide, fine + wide, walls],
+    periods,
+    unresolved,
+    doubtful,
+    sites_without_doubtful: pieces.count(piece => @has_enough_for_a_site(piece)),
+  }
 }
 
 // For each square, the fewest unknown squares that would have to be core for the site to reach it.
@@ -196,6 +218,8 @@ test "matches the model" (seed: u64, neighbors: Neighbors, gap: Gap) {
       "{each.period} {each.status.name} {each.diagnostic_sherds} {each.ambiguous_sherds}"
     }),
     unresolved: found.unresolved,
+    doubtful: found.doubtful,
+    sites_without_doubtful: found.sites_without_doubtful,
   })
 
   expect sample.expected_links(expected) == actual.links.map(

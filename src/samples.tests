@@ -51,7 +51,8 @@ pub fn survey_of(entries: [Walked], rules: Criteria = criteria) -> Survey {
 }
 
 // Reads a map whose bottom left square is (0,0). A digit is that many sherds in full view, `.` is
-// empty, `W` is two walls, `~` is empty but overgrown, and `?` is unwalked.
+// empty, `W` is two walls, `~` is empty but overgrown, `*` is overgrown with one sherd, and `?` is
+// unwalked.
 pub fn mapped(rows: [Str], rules: Criteria = criteria) -> Survey {
   var entries = List<Walked>()
   for from_top, row in rows {
@@ -61,6 +62,7 @@ pub fn mapped(rows: [Str], rules: Criteria = criteria) -> Survey {
         '?' => {}
         '.' => entries.push(walked(square, 0))
         '~' => entries.push(walked(square, 0, visibility: 10))
+        '*' => entries.push(walked(square, 1, visibility: 10))
         'W' => entries.push(walked(square, 0, walls: 2))
         else => entries.push(walked(square, mark.to_digit(10) else panic("not a map's mark")))
       }

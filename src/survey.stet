@@ -123,6 +123,26 @@ pub fn Walked.is_core(self, project: Project) -> Bool {
   @walls > 0 or (@density(project) is some(density) and density >= project.criteria.core_density)
 }
 
+// A core square with no walls, whose sherds would be too few at the project's minimum visibility.
+pub spec fn counts_as_doubtful(entry: Walked, project: Project) -> Bool {
+  side = project.square_side_metres
+  needed = project.criteria.core_density * side * side * project.criteria.min_visibility
+  counts_as_core(entry, project) and entry.walls == 0 and entry.sherds.sum() * 1_000_000 < needed
+}
+
+pub fn Walked.is_doubtful(self, project: Project) -> Bool {
+  claim result == counts_as_doubtful(self, project)
+
+  // Ground that was seen well enough is never doubted.
+  claim if result { @visibility < project.criteria.min_visibility }
+
+  criteria = project.criteria
+  at_minimum =
+    adjusted_density(@total_sherds(), criteria.min_visibility, project.square_side_metres)
+  falls_short = at_minimum is some(density) and density < criteria.core_density
+  @walls == 0 and falls_short and @is_core(project)
+}
+
 // Whether walking this square could still show that it's core: nobody has, or they saw too little.
 pub fn Survey.is_unresolved(self, square: Square) -> Bool {
   claim result == is_unknown(self, square)

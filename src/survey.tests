@@ -16,6 +16,20 @@ test "a square is core from the project's density up, or with a wall" {
   expect walked(at(0, 0), 0, 0, walls: 1).is_core(project)
 }
 
+test "a core square is doubtful if it has no wall, and too few sherds for the minimum visibility" {
+  project = project_with(Criteria { ..criteria, min_visibility: 40 })
+  expect walked(at(0, 0), 1, each(1, 20)).is_doubtful(project)
+  expect not walked(at(0, 0), 1, 21).is_doubtful(project)  // It's thin.
+  expect not walked(at(0, 0), 1, 5, walls: 1).is_doubtful(project)
+  expect not walked(at(0, 0), 0, 0).is_doubtful(project)
+}
+
+test "a square that would just reach the density isn't doubtful" {
+  min_visibility = each(0..=100)
+  project = project_with(Criteria { ..criteria, min_visibility })
+  expect walked(at(0, 0), 2, 1).is_doubtful(project) == (min_visibility > 40)
+}
+
 test "an empty square is resolved only if enough of it was seen" {
   survey = survey_of([walked(at(0, 0), 0, 20), walked(at(1, 0), 0, 19), walked(at(2, 0), 1, 19)])
   expect not survey.is_unresolved(at(0, 0)) and survey.is_unresolved(at(1, 0))
