@@ -37,6 +37,10 @@ Core squares join their core neighbors, and thin squares join thin ones. Only `c
 adjusted numbers. The other criteria use raw counts. A square with a visibility of 0 has no density,
 which is `unknown` in the text and `null` in the JSON.
 
+A core square is *doubtful* if it has no walls, and its sherds would fall short of `core_density` had
+its visibility been `min_visibility`. It stays core, and its cluster lists it in a `Doubtful` row. A
+`Warning` follows if, without those squares, a site would be no site, or several.
+
 When two sites could be joined by "as few as" so many squares, that counts only chains that avoid
 other sites. Fewer may join them by way of a third.
 

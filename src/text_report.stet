@@ -46,6 +46,8 @@ fn cluster_rows(cluster: Cluster, survey: Survey) -> List<(Text, Text)> {
     ("Sherds", if styles.is_empty() { "0" } else { "{cluster.sherds} ({styles.join(", ")})" }),
   ]
   rows.extend(cluster.periods.map(period_row))
+  if not cluster.doubtful.is_empty() { rows.push(("Doubtful", labels(cluster.doubtful))) }
+  if warning(cluster) is some(text) { rows.push(("Warning", text)) }
   rows + unresolved_rows(cluster.unresolved, survey)
 }
 
@@ -65,6 +67,16 @@ fn period_row(support: PeriodSupport) -> (Text, Text) {
   }
 
   (heading, "{support.period} ({evidence})")
+}
+
+fn warning(cluster: Cluster) -> Text? {
+  if cluster.class != :site { return none }
+
+  match cluster.sites_without_doubtful {
+    0 => "not a site without its doubtful squares"
+    1 => none
+    else => "{cluster.sites_without_doubtful} separate sites without its doubtful squares"
+  }
 }
 
 fn link_title(link: Link) -> Text {

@@ -85,7 +85,33 @@ test "each cluster reads back" (seed: u64) {
       })
     }
 
+    expect shown.squares("Doubtful") == cluster.doubtful
     expect shown.lists_unresolved(cluster.unresolved, survey)
+  }
+}
+
+test "a site has a warning just when a survey of its other squares wouldn't have one site" (
+  seed: u64,
+) {
+  survey = some_survey(seed)
+  rules = survey.project.criteria
+  found = designate(survey)
+  sections = read_sections(render(found, survey))
+  for index, cluster in found.clusters {
+    // A square is a hundredth of a hectare, and visibility is in hundredths too.
+    kept = cluster.squares.filter(entry => {
+      entry.walls > 0 or entry.total_sherds() * 10_000 >= rules.core_density * rules.min_visibility
+    })
+
+    sites = designate(survey_of(kept, rules)).clusters.count(left => left.class == :site)
+    warnings = sections[index].values("Warning")
+    if cluster.class != :site or sites == 1 {
+      expect warnings.is_empty()
+    } else if sites == 0 {
+      expect warnings == ["not a site without its doubtful squares"]
+    } else {
+      expect warnings == ["{sites} separate sites without its doubtful squares"]
+    }
   }
 }
 
