@@ -39,7 +39,9 @@ which is `unknown` in the text and `null` in the JSON.
 
 A core square is *doubtful* if it has no walls, and its sherds would fall short of `core_density` had
 its visibility been `min_visibility`. It stays core, and its cluster lists it in a `Doubtful` row. A
-`Warning` follows if, without those squares, a site would be no site, or several.
+`Warning` follows if, without those squares, a site would be no site, or several. In the JSON and
+in the library, each cluster has `doubtful`, and the count `sites_without_doubtful`, which is 0 if it
+isn't a site.
 
 When two sites could be joined by "as few as" so many squares, that counts only chains that avoid
 other sites. Fewer may join them by way of a third.

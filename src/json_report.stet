@@ -21,6 +21,8 @@ data ClusterView {
   periods: List<PeriodSupport>,
   squares: List<SquareView>,
   unresolved: List<UnresolvedView>,
+  doubtful: List<Square>,
+  sites_without_doubtful: Int,
 }
 
 data SquareView {
@@ -73,6 +75,8 @@ fn cluster_view(number: Int, cluster: Cluster, survey: Survey) -> ClusterView {
     periods: cluster.periods,
     squares: squares_in_order(cluster).map(entry => square_view(entry, survey.project)),
     unresolved: cluster.unresolved.map(square => unresolved_view(square, survey)),
+    doubtful: cluster.doubtful,
+    sites_without_doubtful: cluster.sites_without_doubtful,
   }
 }
 
@@ -147,6 +151,8 @@ spec fn shows_cluster(view: ClusterView, cluster: Cluster, survey: Survey) -> Bo
     and view.squares.size == in_order.size
     and (every at, square in view.squares { shows_square(square, in_order[at], project) })
     and shows_unresolved(view.unresolved, cluster.unresolved, survey)
+    and view.doubtful == cluster.doubtful
+    and view.sites_without_doubtful == cluster.sites_without_doubtful
 }
 
 spec fn shows_square(view: SquareView, entry: Walked, project: Project) -> Bool {

@@ -14,7 +14,8 @@ test "a cluster has its counts, periods, squares and unresolved neighbors" {
       `"periods":[{"period":"early","status":"confirmed","diagnostic_sherds":7,"ambiguous_sherds":0}],`,
       `"squares":[{"east":0,"north":1,"visibility":100,"walls":0,"sherds":{"fine":7},"adjusted_density":700}],`,
       `"unresolved":[{"east":-1,"north":1,"reason":"unwalked"},{"east":1,"north":1,"reason":"obscured"},`,
-      `{"east":0,"north":2,"reason":"unwalked"}]}],"links":[]}`,
+      `{"east":0,"north":2,"reason":"unwalked"}],`,
+      `"doubtful":[],"sites_without_doubtful":0}],"links":[]}`,
       "\n",
     ].join("")
 }

@@ -218,3 +218,39 @@ test "gives no warning for a site that stands without its doubtful squares" with
     """
   expect_report(rows, report)
 }
+
+test "--json ends each cluster with its doubtful squares, and its sites without them"
+    with scenarios {
+  rows = """
+    0,0,90,2,0,0,0,0,0
+    1,0,5,0,0,0,0,0,1
+    1,1,90,2,0,0,0,0,0
+    9,0,10,0,0,0,0,0,1
+    """
+  stdout = [
+    `{"clusters":[{"number":1,"class":"site","is_core":true,"area_square_metres":1200,"walls":4,`,
+    `"total_sherds":1,"sherds":{"plain":1},"periods":[],`,
+    `"squares":[{"east":0,"north":0,"visibility":90,"walls":2,"sherds":{},"adjusted_density":0},`,
+    `{"east":1,"north":0,"visibility":5,"walls":0,"sherds":{"plain":1},"adjusted_density":500},`,
+    `{"east":1,"north":1,"visibility":90,"walls":2,"sherds":{},"adjusted_density":0}],`,
+    `"unresolved":[{"east":0,"north":-1,"reason":"unwalked"},`,
+    `{"east":1,"north":-1,"reason":"unwalked"},{"east":-1,"north":0,"reason":"unwalked"},`,
+    `{"east":2,"north":0,"reason":"unwalked"},{"east":0,"north":1,"reason":"unwalked"},`,
+    `{"east":2,"north":1,"reason":"unwalked"},{"east":1,"north":2,"reason":"unwalked"}],`,
+    `"doubtful":[{"east":1,"north":0}],"sites_without_doubtful":2},`,
+    `{"number":2,"class":"isolated","is_core":true,"area_square_metres":400,"walls":0,`,
+    `"total_sherds":1,"sherds":{"plain":1},"periods":[],`,
+    `"squares":[{"east":9,"north":0,"visibility":10,"walls":0,"sherds":{"plain":1},`,
+    `"adjusted_density":250}],`,
+    `"unresolved":[{"east":9,"north":-1,"reason":"unwalked"},`,
+    `{"east":8,"north":0,"reason":"unwalked"},{"east":10,"north":0,"reason":"unwalked"},`,
+    `{"east":9,"north":1,"reason":"unwalked"}],`,
+    `"doubtful":[{"east":9,"north":0}],"sites_without_doubtful":0}],"links":[]}`,
+    "\n",
+  ].join("")
+  with_example(() => {
+    write_file("project.json", project_file.replace("edges_and_corners", "edges"))
+    write_file("squares.csv", "{header}\n{rows}\n")
+    expect run_command("--json project.json squares.csv") == CommandResult { stdout }
+  })
+}

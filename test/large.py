@@ -53,5 +53,18 @@ def one_huge_site():
     )
 
 
+def one_doubtful_site():
+    """Ruins that are held together only by single sherds on barely seen ground."""
+    rows = [
+        (east, north, 5, 0 if east % 2 or north % 2 else 2, 0, 0, 0, 0, 1)
+        for north in range(500)
+        for east in range(500)
+    ]
+    [site] = json.loads(designate(rows, "--json"))["clusters"]
+    assert site["doubtful"] == [{"east": row[0], "north": row[1]} for row in rows if row[3] == 0]
+    assert site["sites_without_doubtful"] == 250 * 250
+
+
 patchy_valley()
 one_huge_site()
+one_doubtful_site()
