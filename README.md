@@ -94,6 +94,9 @@ Whenever `designate` returns, for any survey:
   the same kind touch.
 - A cluster is a site, a scatter or isolated finds exactly when the criteria above say so.
 - Each cluster lists all the unwalked and obscured squares in or beside it, and no others.
+- Each cluster lists all its doubtful squares, judged exactly, and no others. A site's
+  `sites_without_doubtful` is the number of pieces that its other squares fall into and that meet the
+  site criteria on their own finds. Any other cluster's is 0. Printing the warning is only tested.
 - Each cluster lists all the periods that its sherds could be from, and no others, with the right
   numbers of diagnostic and ambiguous sherds. A period is confirmed exactly when it has enough
   diagnostic ones.
@@ -113,21 +116,22 @@ Around that function, again for calls that return:
 - A square has an adjusted density just when some of its ground was seen, and it's the exact one,
   rounded down. Poorer visibility, short of none, never lowers it.
 - The text from `json_report.render` is JSON that holds every cluster and link of the designation,
-  with the same classes, counts, periods and squares, and the right areas and densities.
+  with the same classes, counts, periods, squares and doubtful squares, and the right areas and
+  densities.
 
 The proofs start at a `Survey`, and stop at a `Designation` or its JSON. They don't show that a call
 returns without a panic, or how long it takes.
 
 ## What's only tested
 - Reading the project and the sheet, writing the text report, and the names of the JSON's fields and
-  cases.
+  cases. That includes that no row is lost inside another's note.
 - That the command prints the report for the files that it was given, and its exit codes. Scripts
   run it on a valley of 250,000 squares, and with every chain limit from 1 to 100.
 - That the functions of site_designation.stet just pass each call on to the code in src/. A script
   adds the library to a new project, and runs the example above.
 - That the order of the rows doesn't matter.
 - How clusters are numbered, that reports list squares in the grid's order, and that no list of
-  unwalked or obscured squares has one twice.
+  unwalked, obscured or doubtful squares has one twice.
 
 The claims could themselves be wrong, so clusters, links and periods are also compared with slow
 models, on generated valleys and chronologies.

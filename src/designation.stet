@@ -1,7 +1,7 @@
 // The library's answer: a survey's clusters, and the unwalked ground that could join its sites.
 import ./cluster {
   Cluster, adds_up, confirms_with_cause, is_classed_by, is_unknown_edge, lists_each_period,
-  sherds_of,
+  sherds_of, shows_its_doubts,
 }
 import ./joining { are_apart, is_in_one_piece, repeats_no_square }
 import ./links { Link, are_in_order, find_links, show_every_chain, shows_only_chains }
@@ -107,6 +107,7 @@ pub spec fn is_sound(found: Cluster, survey: Survey) -> Bool {
     and lists_each_period(found.periods, found.pottery, project)
     and confirms_with_cause(found.periods, found.pottery, project)
     and is_unknown_edge(found.unresolved, found.squares, survey)
+    and shows_its_doubts(found, project)
 }
 
 // `now` has at least the finds of `was`, in the same square, and with no more of it in view.
