@@ -82,8 +82,8 @@ pub fn count_sites(project_json: Str) -> Int {
 ```
 
 `read_survey` builds a survey from CSV, and `render_text` and `render_json` write the reports. A
-`Cluster` (src/cluster.stet) has its squares, totals, periods and unresolved neighbors, and a `Link`
-(src/links.stet) has the squares that could join two sites.
+`Cluster` (src/cluster.stet) has its squares, totals, periods, doubtful squares and unresolved
+neighbors, and a `Link` (src/links.stet) has the squares that could join two sites.
 
 ## What's proved
 Whenever `designate` returns, for any survey:
@@ -115,6 +115,8 @@ Around that function, again for calls that return:
   a refusal changes nothing.
 - A square has an adjusted density just when some of its ground was seen, and it's the exact one,
   rounded down. Poorer visibility, short of none, never lowers it.
+- The four functions of site_designation.stet give just what the command's own calls give: the same
+  survey or refusal, the same designation and the same two reports.
 - The text from `json_report.render` is JSON that holds every cluster and link of the designation,
   with the same classes, counts, periods, squares and doubtful squares, and the right areas and
   densities.
@@ -127,8 +129,8 @@ returns without a panic, or how long it takes.
   cases. That includes that no row is lost inside another's note.
 - That the command prints the report for the files that it was given, and its exit codes. Scripts
   run it on a valley of 250,000 squares, and with every chain limit from 1 to 100.
-- That the functions of site_designation.stet just pass each call on to the code in src/. A script
-  adds the library to a new project, and runs the example above.
+- That another project can use the library. A script adds it to a new one, runs the example above,
+  and compares its reports with the command's.
 - That the order of the rows doesn't matter.
 - How clusters are numbered, that reports list squares in the grid's order, and that no list of
   unwalked, obscured or doubtful squares has one twice.

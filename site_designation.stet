@@ -49,20 +49,38 @@ pub type Positive = project.Positive
 pub type Periods = project.Periods
 pub type Styles = project.Styles
 
+// The claims below say that a caller gets just what the command gets from the code in src/.
+
 // Reads a CSV sheet that has a row for each square and a column for each style.
 pub fn read_survey(text: Str, rules: Project) -> Survey fails SheetError {
+  claim if sheet.read_survey(text, rules) returns recorded {
+    succeeds and identical(result, recorded)
+  }
+
+  claim if sheet.read_survey(text, rules) fails SheetError(expected) {
+    fails SheetError(given) and given == expected
+  }
+
   sheet.read_survey(text, rules)
 }
 
 // Finds a survey's clusters, and the unwalked ground that could join its sites.
-pub fn designate(recorded: Survey) -> Designation { designation.designate(recorded) }
+pub fn designate(recorded: Survey) -> Designation {
+  claim identical(result, designation.designate(recorded))
+
+  designation.designate(recorded)
+}
 
 // The report for people. `found` has to be the designation of this very survey.
 pub fn render_text(found: Designation, recorded: Survey) -> Text {
+  claim result == text_report.render(found, recorded)
+
   text_report.render(found, recorded)
 }
 
 // The report for programs. `found` has to be the designation of this very survey.
 pub fn render_json(found: Designation, recorded: Survey) -> Text {
+  claim result == json_report.render(found, recorded)
+
   json_report.render(found, recorded)
 }

@@ -254,3 +254,51 @@ test "--json ends each cluster with its doubtful squares, and its sites without 
     expect run_command("--json project.json squares.csv") == CommandResult { stdout }
   })
 }
+
+test "three sites in a row have two links" with scenarios {
+  rows = """
+    0,0,90,3,0,0,0,0,0
+    2,0,90,3,0,0,0,0,0
+    4,0,90,3,0,0,0,0,0
+    """
+  stdout = """
+    3 squares walked, with 0 sherds and 9 walls
+    3 sites, 0 scatters and 0 clusters of isolated finds
+
+    Cluster 1: site
+      Squares    (0,0)
+      Area       400 m²
+      Density    0 adjusted sherds per hectare (core)
+      Walls      3
+      Sherds     0
+      Unwalked   (0,-1) (-1,0) (1,0) (0,1)
+
+    Cluster 2: site
+      Squares    (2,0)
+      Area       400 m²
+      Density    0 adjusted sherds per hectare (core)
+      Walls      3
+      Sherds     0
+      Unwalked   (2,-1) (1,0) (3,0) (2,1)
+
+    Cluster 3: site
+      Squares    (4,0)
+      Area       400 m²
+      Density    0 adjusted sherds per hectare (core)
+      Walls      3
+      Sherds     0
+      Unwalked   (4,-1) (3,0) (5,0) (4,1)
+
+    Sites 1 and 2 could be joined by as few as 1 square
+      Unwalked   (1,0)
+
+    Sites 2 and 3 could be joined by as few as 1 square
+      Unwalked   (3,0)
+
+    """
+  with_example(() => {
+    write_file("project.json", project_file.replace("edges_and_corners", "edges"))
+    write_file("squares.csv", "{header}\n{rows}\n")
+    expect run_command("project.json squares.csv") == CommandResult { stdout }
+  })
+}
