@@ -4,7 +4,7 @@
 The owner has settled questions 1 to 9, whose answers are under "Other rules".
 
 10. **May a note with fewer than four commas be refused, if it could hide a row?** It is, because
-   the limit of four commas doesn't keep rule 8 when `notes` is the second, third or fourth column.
+   the limit of four commas can lose a row when `notes` is the second, third or fourth column.
    Under `east,north,notes,visibility,walls`, the short row `1,0,"` and the full row `2,0,",90,3`
    would be read as one, with three walls in (1,0). So a note is also refused if its last line is a
    whole row of the sheet. With `notes` in any other column, only the limit of four commas applies.

@@ -135,8 +135,8 @@ returns without a panic, or how long it takes.
 - How clusters are numbered, that reports list squares in the grid's order, and that no list of
   unwalked, obscured or doubtful squares has one twice.
 
-The claims could themselves be wrong, so clusters, links and periods are also compared with slow
-models, on generated valleys and chronologies.
+The claims could themselves be wrong, so clusters, doubtful squares, links and periods are also
+compared with slow models, on generated valleys and chronologies.
 
 ## What's checked as it runs
 A project's ranges, that its names are distinct and that its periods don't overlap are checked
