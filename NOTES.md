@@ -1,13 +1,11 @@
 # Notes
 
 ## Open questions about the spec
-The owner has settled questions 1 to 9, whose answers are under "Other rules".
+The owner has settled questions 1 to 10, whose answers are under "Other rules".
 
-10. **May a note with fewer than four commas be refused, if it could hide a row?** It is, because
-   the limit of four commas can lose a row when `notes` is the second, third or fourth column.
-   Under `east,north,notes,visibility,walls`, the short row `1,0,"` and the full row `2,0,",90,3`
-   would be read as one, with three walls in (1,0). So a note is also refused if its last line is a
-   whole row of the sheet. With `notes` in any other column, only the limit of four commas applies.
+11. **How should the register show a period whose name has a line break?** A project may have one,
+   but a register with a line break in a cell is refused, and a printed one has to be accepted back.
+   So the register spells a period as the text report does, with � for each control character.
 
 ## Rules that must always hold
 1. No square is in two clusters, and every square with finds is in one.
@@ -24,6 +22,11 @@ The owner has settled questions 1 to 9, whose answers are under "Other rules".
 9. We're warned exactly when a site would split into several, or be no site, without its doubtful
    squares.
 10. The library and the command give the same answer for the same survey.
+11. A code is never lost, or given to other ground: every code that we supply comes back once, with
+   its name and datum, and no new code repeats one.
+12. In a printed register, each site has exactly one `site` row, whose figures are the report's.
+13. A printed register is always accepted back, and for the same project and survey comes back
+   unchanged.
 
 ## Other rules
 Settled by the owner, and numbered as the questions were:
@@ -48,6 +51,8 @@ Settled by the owner, and numbered as the questions were:
    a row, A and C may be joined by "as few as 7 squares", around B, though two would join all three.
 9. A chain may detour or double back, so with a limit of 3 or more a link can list a dead end, or
    ground on the far side of a site.
+10. A note with fewer than four commas is still refused if its last line is a whole row of the
+   sheet, which can happen when `notes` is the second, third or fourth column.
 
 Also:
 - With a `min_visibility` of 0, no square is doubtful.
@@ -61,3 +66,9 @@ Also:
 - Names of styles, periods and columns are the same if they differ only in the spaces around them, or
   in whether an accented letter is one character or two. Case and accents count.
 - In a sheet, a style can't be called east, north, visibility, walls or notes.
+- A register with a header and no rows has no codes. One with only blank rows is an empty file.
+- In a register, spaces around a code or a coordinate are ignored, and a code's `S` is a capital. A
+  line break is an LF or a CR.
+- A register is refused if it repeats a column, or if a row that isn't blank has more or fewer cells
+  than the header.
+- Codes run out only when a site needs one above `S999999999`. Gaps below the highest aren't filled.
