@@ -1,0 +1,90 @@
+// The register as CSV, with a row for each code.
+import csv
+import ./grid { Square }
+import ./project { plain_name }
+import ./register { Datum, Register, Registered, code_label, has_line_break, parse_code }
+import ./sheet { SheetError }
+import ./survey { Refusal }
+
+const needed_columns: List<Text> = ["code", "name", "east", "north"]
+
+// These are worked out afresh, and never read.
+const status_columns: List<Text> = ["status", "cluster"]
+
+const figure_columns: List<Text> = [
+  "area", "walls", "sherds", "confirmed", "possible", "unresolved", "could_join",
+  "sites_without_doubtful",
+]
+
+const columns: List<Text> = needed_columns + status_columns + figure_columns
+
+pub fn read_register(text: Str) -> Register fails SheetError {
+  var rows = csv.reader(text, ',')
+
+  // A shell's `>` empties a file before it's read. To start again from S1 would reuse its codes.
+  if not next_row(edit rows) {
+    fail SheetError { line: 1, message: "the register is empty" }
+  }
+
+  header = rows.row.map(name => plain_name(name))
+  check_header(rows, header)
+
+  var register = Register {}
+  while next_row(edit rows) {
+    if rows.row.size != header.size { fail problem(rows, "a row needs one cell for each column") }
+
+    code = parse_code(cell(rows, header, "code").trim())
+      else fail problem(rows, "a code has to be from S1 to S999999999, with no leading zeros")
+    if register.codes.has(code) { fail problem(rows, "{code_label(code)} is listed twice") }
+
+    register.codes[code] = Registered {
+      name: cell(rows, header, "name"),
+      datum: read_datum(rows, header),
+    }
+  }
+
+  register
+}
+
+const line_break_message = "a cell can't have a line break. Look for a stray quotation mark"
+
+// Moves to the next row that isn't blank, or returns false if there's none.
+fn next_row(edit rows: csv.Reader) -> Bool {
+  loop {
+    // The failure's own line is where reading stopped, which may not be where the row begins.
+    has_row = rows.next() catch e { fail problem(rows, "{e.kind.message()}") }
+    if not has_row { return false }
+    if rows.row.any(text => has_line_break(text)) { fail problem(rows, line_break_message) }
+    if not rows.row.all(text => text.is_blank()) { return true }
+  }
+}
+
+fn check_header(rows: csv.Reader, header: [Text]) {
+  for at, name in header {
+    if not columns.has(name) {
+      fail problem(rows, "the column \"{name}\" isn't one of a register's")
+    }
+
+    if header[..at].has(name) { fail problem(rows, "the column \"{name}\" is listed twice") }
+  }
+
+  if needed_columns.first_where(name => not header.has(name)) is some(name) {
+    fail problem(rows, "the column \"{name}\" is missing")
+  }
+}
+
+fn read_datum(rows: csv.Reader, header: [Text]) -> Datum {
+  square = Square { east: number(rows, header, "east"), north: number(rows, header, "north") }
+  Datum.of(square) else fail problem(rows, Refusal.out_of_range.message)
+}
+
+fn number(rows: csv.Reader, header: [Text], column: Str) -> Int {
+  cell(rows, header, column).trim().to_int()
+    else fail problem(rows, "\"{column}\" has to be a whole number")
+}
+
+fn cell(rows: csv.Reader, header: [Text], column: Str) -> Str {
+  rows.row[header.find(column) else panic("the header has every needed column")]
+}
+
+fn problem(rows: csv.Reader, message: Str) -> SheetError { SheetError { line: rows.line, message } }
