@@ -5,18 +5,23 @@ import system
 import ./designation { designate }
 import ./json_report
 import ./project { Project }
+import ./register { Register }
+import ./register_sheet
 import ./sheet
 import ./survey { Survey }
 import ./text_report
 
 // Decides which clusters of surface finds are sites.
 data Options {
-  project: cli.File,  // the criteria, periods and styles, as JSON
-  squares: cli.File,  // the counts for each square, as CSV
-  json: Bool,         // print JSON in place of text
+  project: cli.File,    // the criteria, periods and styles, as JSON
+  squares: cli.File,    // the counts for each square, as CSV
+  json: Bool,           // print JSON in place of text
+  register: cli.File?,  // read the sites' codes from this CSV file, which is never written
 }
 
-Options is cli.Cli { project as "PROJECT", squares as "SQUARES" }
+Options is cli.Cli {
+  project as "PROJECT", squares as "SQUARES", register as "--register FILE"
+}
 
 table Trouble | exit_code: u8 {
   invalid     | 1
@@ -42,13 +47,20 @@ fn load(options: Options) -> Survey {
   sheet.read_survey(sheet_text, project) catch e { fail invalid(options.squares, e.text()) }
 }
 
+fn load_register(options: Options) -> Register? {
+  file = try options.register
+  text = read_text(file)
+  register_sheet.read_register(text) catch e { fail invalid(file, e.text()) }
+}
+
 fn run(options: Options) {
   survey = load(options)
+  register = load_register(options)
   found = designate(survey)
   report = if options.json {
     json_report.render(found, survey)
   } else {
-    text_report.render(found, survey)
+    text_report.render(found, survey, register)
   }
 
   io.with_stdout(add => add(report)) catch e {

@@ -302,3 +302,29 @@ test "three sites in a row have two links" with scenarios {
     expect run_command("project.json squares.csv") == CommandResult { stdout }
   })
 }
+
+// Runs the command on the example's project, with this register.
+fn run_with(register: Str, options: Str = "") -> CommandResult {
+  write_file("register.csv", register)
+  run_command("{options} --register register.csv project.json squares.csv")
+}
+
+test "--register puts a site's code after its number" with scenarios {
+  stdout = report_file.utf8_lossy()
+    .replace("Cluster 2:", "Cluster 2 (S7):")
+    .replace("Sites 1 and 2 ", "Sites 1 and 2 (S7) ")
+  with_example(() => {
+    expect run_with("code,name,east,north\nS3,,1,2\nS7,Cerro,5,1\nS8,,5,1\n")
+      == CommandResult { stdout }
+    expect run_with("code,name,east,north\nS3,,2,1\n").stdout.contains("Sites 1 (S3) and 2 could")
+    expect run_with("code,name,east,north\n").stdout == report_file.utf8_lossy()
+  })
+}
+
+test "a register that's empty or unreadable stops the report" with scenarios {
+  with_example(() => {
+    expect run_with("") == refused(1, "register.csv: line 1: the register is empty")
+    expect run_command("--register x project.json squares.csv")
+      == refused(2, "x: no such file or folder")
+  })
+}

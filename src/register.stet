@@ -1,4 +1,5 @@
 // The permanent codes that a project has issued. Each is tied to one square, its datum.
+import ./cluster { Cluster }
 import ./grid { Square }
 
 const max_code = 999_999_999
@@ -22,4 +23,25 @@ pub fn parse_code(label: Str) -> Code? {
   digits = try label.strip_prefix("S")
   if digits.starts_with("0") { return none }
   Code.of(try digits.parse_digits(10))
+}
+
+// Each cluster's code, which is none unless it's a site that holds a datum.
+pub fn Register.site_codes(self, clusters: [Cluster]) -> List<Code?> {
+  lowest = @lowest_by_datum()
+  clusters.map(cluster => site_code(cluster, lowest))
+}
+
+// Several codes may share a datum.
+fn Register.lowest_by_datum(self) -> Map<Square, Code> {
+  var lowest = Map<Square, Code>()
+  for code, registered in @codes {
+    lowest[registered.datum] = min(code, lowest.get(registered.datum) else code)
+  }
+
+  lowest
+}
+
+fn site_code(cluster: Cluster, lowest: Map<Square, Code>) -> Code? {
+  if cluster.class != :site { return none }
+  cluster.squares.filter_map(entry => lowest.get(entry.square)).min()
 }

@@ -1,3 +1,6 @@
+import ./designation { designate }
+import ./samples { at, mapped, register_of }
+
 test parse_code {
   "S1"         => 1
   "S10"        => 10
@@ -10,3 +13,16 @@ test "a code has one spelling, and a range" {
 }
 
 test "a code's label reads back" (code: Code) { expect parse_code(code_label(code)) == code }
+
+test "a site's code is the lowest on its squares, and no other cluster has one" {
+  clusters = designate(mapped(["WWW1.W.9"])).clusters
+  datums: List<(Code, Square)> = [
+    (10, at(0, 0)),
+    (9, at(1, 0)),
+    (11, at(1, 0)),
+    (1, at(3, 0)),
+    (2, at(7, 0)),
+  ]
+  register = register_of(each(datums, datums.reversed()))
+  expect register.site_codes(clusters) == [9, none, none, none]
+}

@@ -3,6 +3,7 @@ import random
 import ./dating { Period, Style, Years }
 import ./grid { Neighbors, Square }
 import ./project { Criteria, Percent, Project }
+import ./register { Code, Register, Registered }
 import ./survey { Count, Survey, Walked }
 
 // A square is 10 m wide, so it takes 5 sherds in full view to make it core.
@@ -102,6 +103,11 @@ pub fn some_survey(seed: u64) -> Survey {
   }
 
   survey_of(entries, rules)
+}
+
+// A register whose names are blank.
+pub fn register_of(datums: [(Code, Square)]) -> Register {
+  Register { codes: Map.of(datums, ((code, datum)) => (code, Registered { name: "", datum })) }
 }
 
 // Ways to type one name, which a reader can't tell apart.

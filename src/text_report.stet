@@ -5,18 +5,23 @@ import ./dating { PeriodSupport }
 import ./designation { Designation }
 import ./grid { Square }
 import ./links { Link }
+import ./register { Code, Register, code_label }
 import ./survey { Survey }
 
-pub fn render(designation: Designation, survey: Survey) -> Text {
+pub fn render(designation: Designation, survey: Survey, register: Register? = none) -> Text {
+  codes = (register else Register {}).site_codes(designation.clusters)
   var sections: List<Text> = [summary(designation.clusters, survey)]
   for index, cluster in designation.clusters {
     sections.push(
-      section("Cluster {index + 1}: {cluster.class.label}", cluster_rows(cluster, survey))
+      section(
+        "Cluster {cluster_label(index, codes)}: {cluster.class.label}",
+        cluster_rows(cluster, survey),
+      )
     )
   }
 
   for link in designation.links {
-    sections.push(section(link_title(link), unresolved_rows(link.squares, survey)))
+    sections.push(section(link_title(link, codes), unresolved_rows(link.squares, survey)))
   }
 
   sections.join("\n")
@@ -79,9 +84,14 @@ fn warning(cluster: Cluster) -> Text? {
   }
 }
 
-fn link_title(link: Link) -> Text {
+fn cluster_label(index: Size, codes: [Code?]) -> Text {
+  if codes[index] is some(code) { "{index + 1} ({code_label(code)})" } else { "{index + 1}" }
+}
+
+fn link_title(link: Link, codes: [Code?]) -> Text {
   fewest = link.fewest_squares.with_noun("square", "squares")
-  "Sites {link.first + 1} and {link.second + 1} could be joined by as few as {fewest}"
+  sites = "{cluster_label(link.first, codes)} and {cluster_label(link.second, codes)}"
+  "Sites {sites} could be joined by as few as {fewest}"
 }
 
 fn unresolved_rows(squares: [Square], survey: Survey) -> List<(Text, Text)> {
