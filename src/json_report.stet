@@ -6,6 +6,7 @@ import ./designation { Designation }
 import ./grid { Square }
 import ./links { Link }
 import ./project { Project }
+import ./register { Code, Register, code_label }
 import ./survey { Survey, Walked, is_density_of }
 
 data Report is Json { clusters: List<ClusterView>, links: List<LinkView> }
@@ -23,6 +24,8 @@ data ClusterView {
   unresolved: List<UnresolvedView>,
   doubtful: List<Square>,
   sites_without_doubtful: Int,
+  // This is left out if there's no register, and null if the cluster has no code in it.
+  code: Text??,
 }
 
 data SquareView {
@@ -40,27 +43,29 @@ data LinkView { sites: List<Int>, fewest_squares: Int, squares: List<UnresolvedV
 data UnresolvedView { east: Int, north: Int, reason: Reason }
 type Reason = unwalked | obscured
 
-pub fn render(designation: Designation, survey: Survey) -> Text {
+pub fn render(designation: Designation, survey: Survey, register: Register? = none) -> Text {
   // Whoever reads this JSON gets the designation, with nothing changed, added or left out.
   claim any report: Report {
     json.means(result, report) and shows_all(report, designation, survey)
   }
 
-  json.encode(report_view(designation, survey)) + "\n"
+  json.encode(report_view(designation, survey, register)) + "\n"
 }
 
-fn report_view(designation: Designation, survey: Survey) -> Report {
+fn report_view(designation: Designation, survey: Survey, register: Register?) -> Report {
   claim shows_all(result, designation, survey)
 
+  codes = register?.site_codes(designation.clusters)
   var clusters = List<ClusterView>()
   for index, cluster in designation.clusters {
-    clusters.push(cluster_view(index + 1, cluster, survey))
+    code = codes.map(listed => listed[index].map(code_label))
+    clusters.push(cluster_view(index + 1, code, cluster, survey))
   }
 
   Report { clusters, links: designation.links.map(link => link_view(link, survey)) }
 }
 
-fn cluster_view(number: Int, cluster: Cluster, survey: Survey) -> ClusterView {
+fn cluster_view(number: Int, code: Text??, cluster: Cluster, survey: Survey) -> ClusterView {
   require cluster.pottery.size == survey.project.styles.size
   claim result.number == number and shows_cluster(result, cluster, survey)
 
@@ -77,6 +82,7 @@ fn cluster_view(number: Int, cluster: Cluster, survey: Survey) -> ClusterView {
     unresolved: cluster.unresolved.map(square => unresolved_view(square, survey)),
     doubtful: cluster.doubtful,
     sites_without_doubtful: cluster.sites_without_doubtful,
+    code,
   }
 }
 

@@ -58,7 +58,7 @@ fn run(options: Options) {
   register = load_register(options)
   found = designate(survey)
   report = if options.json {
-    json_report.render(found, survey)
+    json_report.render(found, survey, register)
   } else {
     text_report.render(found, survey, register)
   }

@@ -328,3 +328,30 @@ test "a register that's empty or unreadable stops the report" with scenarios {
       == refused(2, "x: no such file or folder")
   })
 }
+
+test "--json with --register ends each cluster with its code, or null" with scenarios {
+  finds = Map.of_pairs([(8, "90,2,0,0,0,0,0"), (10, "90,3,0,0,0,0,0"), (12, "100,0,0,0,0,0,1")])
+  rows = List.filled_by(21, at => "{at % 7},{at / 7},{finds.get(at) else "90,0,0,0,0,0,0"}")
+  stdout = [
+    `{"clusters":[{"number":1,"class":"site","is_core":true,"area_square_metres":400,"walls":2,`,
+    `"total_sherds":0,"sherds":{},"periods":[],`,
+    `"squares":[{"east":1,"north":1,"visibility":90,"walls":2,"sherds":{},"adjusted_density":0}],`,
+    `"unresolved":[],"doubtful":[],"sites_without_doubtful":1,"code":null},`,
+    `{"number":2,"class":"site","is_core":true,"area_square_metres":400,"walls":3,`,
+    `"total_sherds":0,"sherds":{},"periods":[],`,
+    `"squares":[{"east":3,"north":1,"visibility":90,"walls":3,"sherds":{},"adjusted_density":0}],`,
+    `"unresolved":[],"doubtful":[],"sites_without_doubtful":1,"code":"S4"},`,
+    `{"number":3,"class":"isolated","is_core":false,"area_square_metres":400,"walls":0,`,
+    `"total_sherds":1,"sherds":{"plain":1},"periods":[],`,
+    `"squares":[{"east":5,"north":1,"visibility":100,"walls":0,"sherds":{"plain":1},`,
+    `"adjusted_density":25}],`,
+    `"unresolved":[],"doubtful":[],"sites_without_doubtful":0,"code":null}],"links":[]}`,
+    "\n",
+  ].join("")
+  with_example(() => {
+    write_file("squares.csv", "{header}\n{rows.join("\n")}\n")
+    expect run_with("code,name,east,north\nS4,,3,1\nS2,,5,1\n", "--json")
+      == CommandResult { stdout }
+    expect run_with("code,name,east,north\n", "--json").stdout == stdout.replace(`"S4"`, "null")
+  })
+}
