@@ -45,3 +45,36 @@ fn site_code(cluster: Cluster, lowest: Map<Square, Code>) -> Code? {
   if cluster.class != :site { return none }
   cluster.squares.filter_map(entry => lowest.get(entry.square)).min()
 }
+
+pub data OutOfCodes {}
+
+pub OutOfCodes is Shown {
+  fn text(self) -> Text { "a site needs a new code, and there's none after S999999999" }
+}
+
+// Gives a new code to each site that holds no datum.
+pub fn Register.updated(self, clusters: [Cluster]) -> Register fails OutOfCodes {
+  datums = @new_datums(clusters)
+  highest = @codes.keys().max() else 0
+  if highest + datums.size > max_code { fail OutOfCodes {} }
+
+  var codes = copy @codes
+  for at, datum in datums { codes[highest + 1 + at] = Registered { name: "", datum } }
+
+  Register { codes }
+}
+
+fn Register.new_datums(self, clusters: [Cluster]) -> List<Square> {
+  lowest = @lowest_by_datum()
+  clusters.filter_map(cluster => {
+    is_new = cluster.class == :site and site_code(cluster, lowest) is none
+    if is_new { choose_datum(cluster) } else { none }
+  })
+}
+
+fn choose_datum(site: Cluster) -> Square {
+  best = site.squares.min_by(
+    entry => (-entry.walls, -entry.total_sherds(), entry.square.sort_key())
+  ) else panic("a site has a square")
+  best.square
+}
