@@ -17,7 +17,8 @@ data Options {
   squares: cli.File,    // the counts for each square, as CSV
   json: Bool,           // print JSON in place of text
   register: cli.File?,  // read the sites' codes from this CSV file, which is never written
-}
+  sites: Bool,          // print the updated register in place of the report, or start one
+} where not (sites and json), "--sites can't be used with --json"
 
 Options is cli.Cli {
   project as "PROJECT", squares as "SQUARES", register as "--register FILE"
@@ -57,7 +58,11 @@ fn run(options: Options) {
   survey = load(options)
   register = load_register(options)
   found = designate(survey)
-  report = if options.json {
+  report = if options.sites {
+    register_sheet.render(found, survey, register else Register {}) catch e {
+      fail invalid(options.register else options.squares, e.text())
+    }
+  } else if options.json {
     json_report.render(found, survey, register)
   } else {
     text_report.render(found, survey, register)

@@ -1,5 +1,5 @@
 // These tests run the real main on a simulated machine.
-import server/scenarios { CommandResult, run_command, start_command, write_file }
+import server/scenarios { CommandResult, read_file, run_command, start_command, write_file }
 
 const project_file: [u8] = embed "../example/project.json"
 const squares_file: [u8] = embed "../example/squares.csv"
@@ -353,5 +353,150 @@ test "--json with --register ends each cluster with its code, or null" with scen
     expect run_with("code,name,east,north\nS4,,3,1\nS2,,5,1\n", "--json")
       == CommandResult { stdout }
     expect run_with("code,name,east,north\n", "--json").stdout == stdout.replace(`"S4"`, "null")
+  })
+}
+
+const register_header = "code,name,east,north,status,cluster,area,walls,sherds,"
+  + "confirmed,possible,unresolved,could_join,sites_without_doubtful"
+
+// The example's walked squares, and more rows whose notes are blank.
+fn squares_with(rows: [Str]) -> Text {
+  walked = squares_file.replace("3,1,,,,,,,,standing maize\n4,1,,,,,,,,standing maize\n", "")
+  walked.utf8_lossy() + rows.map(row => "{row},\n").join("")
+}
+
+test "--sites starts a register" with scenarios {
+  stdout = """
+    {register_header}
+    S1,,1,1,site,1,800,0,32,Middle Horizon,Late Intermediate; Late Horizon,2,S2,1
+    S2,,5,1,site,2,400,3,12,,Middle Horizon; Late Intermediate; Late Horizon,1,S1,1
+
+    """
+  with_example(() => {
+    expect run_command("--sites project.json squares.csv") == CommandResult { stdout }
+  })
+}
+
+test "codes and names last when the clusters are renumbered" with scenarios {
+  squares = squares_with([
+    "10,-5,20,0,0,0,0,0,9", "11,-5,100,0,0,0,0,3,13", "10,-4,50,0,0,0,0,0,16",
+    "20,-5,90,0,4,0,0,0,40", "21,-5,90,1,0,0,0,0,0",
+  ])
+  register = """
+    {register_header}
+    S1,,1,1,site,1,800,0,32,Middle Horizon,Late Intermediate; Late Horizon,2,S2,1
+    S2,"Huaca ""El Sol"", north mound",5,1,site,2,400,3,12,,Middle Horizon; Late Intermediate; Late Horizon,1,S1,1
+
+    """
+  stdout = """
+    {register_header}
+    S1,,1,1,site,3,800,0,32,Middle Horizon,Late Intermediate; Late Horizon,2,S2,1
+    S2,"Huaca ""El Sol"", north mound",5,1,site,4,400,3,12,,Middle Horizon; Late Intermediate; Late Horizon,1,S1,1
+    S3,,11,-5,site,1,1200,0,41,Late Horizon,,12,,1
+    S4,,21,-5,site,2,800,1,44,Early Intermediate,,10,,1
+
+    """
+  with_example(() => {
+    write_file("squares.csv", squares)
+    expect run_with(register, "--sites") == CommandResult { stdout }
+    expect read_file("register.csv") == register
+  })
+}
+
+test "sites that are joined take the lowest code, by number" with scenarios {
+  squares = squares_with([
+    "3,1,5,0,0,0,0,0,1", "4,1,10,0,0,0,0,2,0", "2,-2,90,2,0,0,0,0,0", "4,-2,90,2,0,0,0,0,0",
+  ])
+  register = """
+    north,east,name,code
+    1,1,Pampa,S10
+    -2,2,,S100
+    ,,,
+    1,5,Cerro,S9
+    -2,4,,S20
+
+    """
+  stdout = """
+    {register_header}
+    S9,Cerro,5,1,site,3,2000,3,47,Middle Horizon; Late Horizon,Late Intermediate,1,S20; S100,2
+    S10,Pampa,1,1,merged into S9,3,,,,,,,,
+    S20,,4,-2,site,2,400,2,0,,,8,S9; S100,1
+    S100,,2,-2,site,1,400,2,0,,,8,S9; S20,1
+
+    """
+  with_example(() => {
+    write_file("squares.csv", squares)
+    expect run_with(register, "--sites") == CommandResult { stdout }
+  })
+}
+
+test "each status is worked out afresh, and no code is dropped" with scenarios {
+  squares =
+    squares_with(["30,30,0,2,0,0,0,0,0"]).replace("3,0,10,0,0,0,0,0,0", "3,0,15,0,0,0,0,0,1")
+  register = """
+    code,name,east,north,status
+    S1,,2,1,site
+    S2,,5,1,merged into S1
+    S3,,3,1,site
+    S4,,3,0,site
+    S5,,2,2,site
+    S6,,6,2,site
+    S12,Los Pozos,0,0,site
+
+    """
+  stdout = """
+    {register_header}
+    S1,,2,1,site,1,800,0,32,Middle Horizon,Late Intermediate; Late Horizon,2,S2,1
+    S2,,5,1,site,2,400,3,12,,Middle Horizon; Late Intermediate; Late Horizon,1,S1,1
+    S3,,3,1,unwalked,,,,,,,,,
+    S4,,3,0,obscured,4,,,,,,,,
+    S5,,2,2,scatter,5,,,,,,,,
+    S6,,6,2,isolated finds,6,,,,,,,,
+    S12,Los Pozos,0,0,empty,,,,,,,,,
+    S13,,30,30,site,3,400,2,0,,,8,,1
+
+    """
+  with_example(() => {
+    write_file("squares.csv", squares)
+    expect run_with(register, "--sites") == CommandResult { stdout }
+  })
+}
+
+test "a mistake in the register names its file and line, and nothing is printed" with scenarios {
+  options = each("--sites", "--json", "")
+  with_example(() => {
+    expect run_with("code,name,east,north\nS1,,1,1\nS2,,5,1\nS1,,9,9\n", options)
+      == refused(1, "register.csv: line 4: S1 is listed twice")
+    expect run_with("code,name,east,north\nS1,Pampa,1,1\nS2,\",5,1\nS3,\",9,9\n", options)
+      == refused(
+        1,
+        "register.csv: line 3: a cell can't have a line break. Look for a stray quotation mark",
+      )
+  })
+}
+
+test "running out of codes stops --sites, but not a report" with scenarios {
+  register = "code,name,east,north\nS999999999,,1,1\n"
+  with_example(() => {
+    expect run_with(register, "--sites")
+      == refused(1, "register.csv: a site needs a new code, and there's none after S999999999")
+    expect run_with(register).stdout.contains("Cluster 1 (S999999999): site")
+  })
+}
+
+test "--sites can't be used with --json" with scenarios {
+  with_example(() => {
+    result = run_command("--sites --json project.json squares.csv")
+    expect result.exit_code == 2 and result.stdout == ""
+    expect result.stderr.contains("--sites can't be used with --json")
+  })
+}
+
+test "a register is accepted back even if a period's name has a line break" with scenarios {
+  with_example(() => {
+    write_file("project.json", project_file.replace("Late Horizon", `\"Late\",\r\nHorizon`))
+    stdout = run_command("--sites project.json squares.csv").stdout
+    expect stdout.contains(`,"Late Intermediate; ""Late"",��Horizon",`)
+    expect run_with(stdout, "--sites") == CommandResult { stdout }
   })
 }

@@ -1,10 +1,15 @@
 // The register as CSV, with a row for each code.
 import csv
+import printf
+import ./designation { Designation }
 import ./grid { Square }
 import ./project { plain_name }
-import ./register { Datum, Register, Registered, code_label, has_line_break, parse_code }
+import ./register {
+  Datum, OutOfCodes, Register, Registered, code_label, has_line_break, parse_code,
+}
 import ./sheet { SheetError }
-import ./survey { Refusal }
+import ./site_table { Figures, Row, Standing, tabulate }
+import ./survey { Refusal, Survey }
 
 const needed_columns: List<Text> = ["code", "name", "east", "north"]
 
@@ -88,3 +93,57 @@ fn cell(rows: csv.Reader, header: [Text], column: Str) -> Str {
 }
 
 fn problem(rows: csv.Reader, message: Str) -> SheetError { SheetError { line: rows.line, message } }
+
+// The updated register, with a new code for each site that had none.
+pub fn render(designation: Designation, survey: Survey, register: Register) -> Text
+    fails OutOfCodes {
+  var text = csv_line(columns)
+  for row in tabulate(designation, survey, register) { text.add(csv_line(row_cells(row))) }
+
+  text
+}
+
+fn row_cells(row: Row) -> List<Text> {
+  cells: List<Text> = [
+    code_label(row.code),
+    row.registered.name,
+    "{row.registered.datum.east}",
+    "{row.registered.datum.north}",
+    status_label(row.standing),
+    if row.cluster is some(index) { "{index + 1}" } else { "" },
+  ]
+
+  :site(figures) = row.standing else return cells + figure_columns.map(_ => Text(""))
+  cells + figure_cells(figures)
+}
+
+fn status_label(standing: Standing) -> Text {
+  match standing {
+    :site(_) => "site"
+    :merged_into(code) => "merged into {code_label(code)}"
+    :outside(ground) => ground.label
+  }
+}
+
+fn figure_cells(figures: Figures) -> List<Text> {
+  [
+    "{figures.area}",
+    "{figures.walls}",
+    "{figures.sherds}",
+    period_list(figures.confirmed),
+    period_list(figures.possible),
+    "{figures.unresolved}",
+    figures.could_join.map(code_label).join("; "),
+    "{figures.sites_without_doubtful}",
+  ]
+}
+
+// Periods are spelled as in the text report, since a line break in one couldn't be read back.
+fn period_list(names: [Text]) -> Text { printf.replace_control_chars(names.join("; ")) }
+
+fn csv_line(cells: [Text]) -> Text { cells.map(text => quote_if_needed(text)).join(",") + "\n" }
+
+// csv.Writer would also quote a name that starts with a byte-order mark, which CSV doesn't need.
+fn quote_if_needed(text: Str) -> Text {
+  if text.has(',') or text.has('"') { `"` + text.replace(`"`, `""`) + `"` } else { text }
+}
