@@ -72,3 +72,4 @@ Also:
 - A register is refused if it repeats a column, or if a row that isn't blank has more or fewer cells
   than the header.
 - Codes run out only when a site needs one above `S999999999`. Gaps below the highest aren't filled.
+- `--register` given twice exits with 2, since one register's codes would be lost.

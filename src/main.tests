@@ -500,3 +500,11 @@ test "a register is accepted back even if a period's name has a line break" with
     expect run_with(stdout, "--sites") == CommandResult { stdout }
   })
 }
+
+test "a second register is refused, so that the first one's codes aren't lost" with scenarios {
+  with_example(() => {
+    write_file("other.csv", "code,name,east,north\nS1,,9,9\n")
+    result = run_with("code,name,east,north\n", "--sites --register other.csv")
+    expect result == refused(2, "--register: can be given only once (see --help)")
+  })
+}
