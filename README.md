@@ -85,6 +85,11 @@ pub fn count_sites(project_json: Str) -> Int {
 `Cluster` (src/cluster.stet) has its squares, totals, periods, doubtful squares and unresolved
 neighbors, and a `Link` (src/links.stet) has the squares that could join two sites.
 
+`read_register` reads a `Register`, which both reports take as an optional third argument.
+`render_sites` writes the updated register, or starts one from `Register {}`. To have the codes as
+data, `register.updated(clusters)` issues the new ones, and `register.site_codes(clusters)` gives
+each cluster's.
+
 ## What's proved
 Whenever `designate` returns, for any survey:
 - No square is in two clusters. Every square with finds is in one, just as it was recorded.

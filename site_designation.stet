@@ -1,7 +1,8 @@
 // Decides which clusters of surface finds meet a survey's definition of a site.
 //
 // Start with `Project.from_json`. Build a survey with `read_survey`, or with `Survey(project)` and
-// `Survey.record`, and pass it to `designate`.
+// `Survey.record`, and pass it to `designate`. For codes that last, keep a `Register`: print it
+// with `render_sites`, and read it back with `read_register`.
 
 pub module
 
@@ -12,6 +13,8 @@ import ./src/grid
 import ./src/json_report
 import ./src/links
 import ./src/project
+import ./src/register
+import ./src/register_sheet
 import ./src/sheet
 import ./src/survey
 import ./src/text_report
@@ -40,6 +43,14 @@ pub type PeriodSupport = dating.PeriodSupport
 pub type Status = dating.Status
 pub type Link = links.Link
 
+// The sites' permanent codes.
+pub type Register = register.Register
+pub type Registered = register.Registered
+pub type Code = register.Code
+pub type Name = register.Name
+pub type Datum = register.Datum
+pub type OutOfCodes = register.OutOfCodes
+
 // The numbers and lists that have rules of their own.
 pub type Count = survey.Count
 pub type GapWidth = project.GapWidth
@@ -64,6 +75,19 @@ pub fn read_survey(text: Str, rules: Project) -> Survey fails SheetError {
   sheet.read_survey(text, rules)
 }
 
+// Reads a CSV register, such as `render_sites` writes.
+pub fn read_register(text: Str) -> Register fails SheetError {
+  claim if register_sheet.read_register(text) returns issued {
+    succeeds and identical(result, issued)
+  }
+
+  claim if register_sheet.read_register(text) fails SheetError(expected) {
+    fails SheetError(given) and given == expected
+  }
+
+  register_sheet.read_register(text)
+}
+
 // Finds a survey's clusters, and the unwalked ground that could join its sites.
 pub fn designate(recorded: Survey) -> Designation {
   claim identical(result, designation.designate(recorded))
@@ -72,15 +96,28 @@ pub fn designate(recorded: Survey) -> Designation {
 }
 
 // The report for people. `found` has to be the designation of this very survey.
-pub fn render_text(found: Designation, recorded: Survey) -> Text {
-  claim result == text_report.render(found, recorded)
+pub fn render_text(found: Designation, recorded: Survey, issued: Register? = none) -> Text {
+  claim result == text_report.render(found, recorded, issued)
 
-  text_report.render(found, recorded)
+  text_report.render(found, recorded, issued)
 }
 
 // The report for programs. `found` has to be the designation of this very survey.
-pub fn render_json(found: Designation, recorded: Survey) -> Text {
-  claim result == json_report.render(found, recorded)
+pub fn render_json(found: Designation, recorded: Survey, issued: Register? = none) -> Text {
+  claim result == json_report.render(found, recorded, issued)
 
-  json_report.render(found, recorded)
+  json_report.render(found, recorded, issued)
+}
+
+// The updated register as CSV, with a new code for each site that had none. To start one, pass
+// `Register {}`. `found` has to be the designation of this very survey.
+pub fn render_sites(found: Designation, recorded: Survey, issued: Register) -> Text
+    fails OutOfCodes {
+  claim if register_sheet.render(found, recorded, issued) returns text {
+    succeeds and result == text
+  }
+
+  claim if register_sheet.render(found, recorded, issued) fails OutOfCodes(_) { fails }
+
+  register_sheet.render(found, recorded, issued)
 }
