@@ -13,8 +13,9 @@ command.
     out/designate --json example/project.json example/squares.csv
 
 The first report is in [example/report.txt](example/report.txt). The JSON also has each square's
-counts and adjusted density. The exit code is 1 for a mistake in a file, 2 for a wrong option or a
-file that can't be read as UTF-8, and 3 if output was lost. A closed pipe ends it with 141.
+counts and adjusted density. The exit code is 1 for a mistake in a file or if site codes run out, 2
+for a wrong option or a file that can't be read as UTF-8, and 3 if output was lost. A closed pipe
+ends it with 141.
 
 ### The project
 [example/project.json](example/project.json) gives the side of a square in whole metres (up to
@@ -62,6 +63,61 @@ quotation mark, such as a ditto mark, may have taken in other rows. If `notes` i
 or fourth column, so is a note of several lines whose last has just one comma for each column before
 `notes`, as that line is then a whole row. To have a real note accepted, put it on one line, or use
 semicolons for its commas.
+
+## The site register
+Cluster numbers shift as you walk, so write a site's *code* on its bags and forms. Each code, from
+`S1` to `S999999999`, is tied for good to one square, its *datum*. A site's code is the lowest whose
+datum is among its squares, and any others there are merged into it for as long as they share a site.
+
+- `--register FILE` reads a register, and never writes it. The text then says `Cluster 2 (S7): site`,
+  and each cluster in the JSON ends with `code`, which is `null` unless it's a registered site.
+- `--sites` prints the updated register in place of the report, and can't be used with `--json`. Only
+  it issues codes. Each site with no datum gets the next after the register's highest, in cluster
+  order. Its datum is its square with most walls, then most raw sherds, then first in the grid's
+  order. With no `--register`, it starts from `S1`.
+
+### A safe daily routine
+Once for the whole project, make a register with no codes. This refuses to replace one that's there.
+
+```sh
+(set -C; echo code,name,east,north > register.csv)
+```
+
+Each day, after adding the new squares, run this. It replaces the register only if the new one was
+printed in full, and keeps a dated copy of the old one.
+
+```sh
+out/designate --sites --register register.csv project.json squares.csv > register.new &&
+  cp register.csv "register-$(date +%Y%m%d-%H%M%S).csv" &&
+  mv register.new register.csv &&
+  out/designate --register register.csv project.json squares.csv > report.txt
+```
+
+- **Never print straight to the register.** With `> register.csv`, the shell empties it before it's
+  read. The empty file is refused, and you'd have to restore it from a copy.
+- Keep one register, and use a code only once it's in there. Two copies that are updated apart can
+  give one code to different sites.
+- Edit only the names. Don't move a datum or delete a row, even one that's no longer a site: its code
+  could then go to other ground.
+- Names are printed exactly, so a spreadsheet may take one for a number, a date or a formula. Import
+  that column as text, and save as CSV in UTF-8.
+
+### Its columns
+| Column | Meaning |
+|-|-|
+| `code`, `name` | There's a row for each code ever issued, in rising order. The name is your own text. |
+| `east`, `north` | The datum. |
+| `status` | `site`, or `merged into S2`. Outside every site, it's the first that fits the datum of `unwalked`, `obscured`, `scatter`, `isolated finds` and `empty`. |
+| `cluster` | Today's number for the cluster that holds the datum, if one does. |
+| `area`, `walls`, `sherds` | Square metres and raw counts. These and the rest are blank unless the status is `site`. |
+| `confirmed`, `possible` | Its periods. |
+| `unresolved` | How many unwalked and obscured squares it lists. |
+| `could_join` | The codes of the sites that it's linked to. |
+| `sites_without_doubtful` | How many sites it would be without its doubtful squares. |
+
+Only the first four are needed, and the others are worked out afresh. Rows and columns may come in
+any order, and blank rows are skipped. A missing or unknown column, a bad or repeated code, a datum
+that isn't a valid square, or a cell with a line break is refused, with the line where its row begins.
 
 ## Using the library
 In your own Stet project, run `stet add DIR survey/site_designation`, where DIR is this folder.

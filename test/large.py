@@ -65,6 +65,22 @@ def one_doubtful_site():
     assert site["sites_without_doubtful"] == 250 * 250
 
 
+def a_register_of_many_sites():
+    """Ruins that are a square apart, of which the northern half are registered first."""
+    rows = [(east, north, 90, 2, 0, 0, 0, 0, 0) for north in range(0, 500, 2) for east in range(0, 500, 2)]
+    south, north = rows[: len(rows) // 2], rows[len(rows) // 2 :]
+    register = pathlib.Path("register.csv")
+    register.write_text(designate(north, "--sites"), "utf-8")
+
+    printed = designate(rows, "--sites", "--register", register)
+    assert [line.split(",")[:5] for line in printed.splitlines()[1:]] == [
+        [f"S{code}", "", str(row[0]), str(row[1]), "site"] for code, row in enumerate(north + south, start=1)
+    ]
+    register.write_text(printed, "utf-8")
+    assert designate(rows, "--sites", "--register", register) == printed
+
+
 patchy_valley()
 one_huge_site()
 one_doubtful_site()
+a_register_of_many_sites()
