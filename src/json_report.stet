@@ -6,7 +6,7 @@ import ./designation { Designation }
 import ./grid { Square }
 import ./links { Link }
 import ./project { Project }
-import ./register { Code, Register, code_label }
+import ./register { Code, Register, code_label, is_code_of }
 import ./survey { Survey, Walked, is_density_of }
 
 data Report is Json { clusters: List<ClusterView>, links: List<LinkView> }
@@ -46,14 +46,16 @@ type Reason = unwalked | obscured
 pub fn render(designation: Designation, survey: Survey, register: Register? = none) -> Text {
   // Whoever reads this JSON gets the designation, with nothing changed, added or left out.
   claim any report: Report {
-    json.means(result, report) and shows_all(report, designation, survey)
+    json.means(result, report)
+      and shows_all(report, designation, survey)
+      and shows_codes(report, designation, register)
   }
 
   json.encode(report_view(designation, survey, register)) + "\n"
 }
 
 fn report_view(designation: Designation, survey: Survey, register: Register?) -> Report {
-  claim shows_all(result, designation, survey)
+  claim shows_all(result, designation, survey) and shows_codes(result, designation, register)
 
   codes = register?.site_codes(designation.clusters)
   var clusters = List<ClusterView>()
@@ -67,7 +69,7 @@ fn report_view(designation: Designation, survey: Survey, register: Register?) ->
 
 fn cluster_view(number: Int, code: Text??, cluster: Cluster, survey: Survey) -> ClusterView {
   require cluster.pottery.size == survey.project.styles.size
-  claim result.number == number and shows_cluster(result, cluster, survey)
+  claim result.number == number and result.code == code and shows_cluster(result, cluster, survey)
 
   ClusterView {
     number,
@@ -141,6 +143,23 @@ spec fn shows_all(report: Report, designation: Designation, survey: Survey) -> B
       view.number == at + 1 and shows_cluster(view, designation.clusters[at], survey)
     })
     and every at, view in report.links { shows_link(view, designation.links[at], survey) }
+}
+
+spec fn shows_codes(report: Report, designation: Designation, register: Register?) -> Bool {
+  report.clusters.size == designation.clusters.size and every at, view in report.clusters {
+    shows_code(view.code, designation.clusters[at], register)
+  }
+}
+
+spec fn shows_code(field: Text??, cluster: Cluster, given: Register?) -> Bool {
+  register = given else return field is none
+  match field {
+    none => false
+    some(none) => is_code_of(none, cluster, register)
+    some(some(label)) => any code: Code {
+      label == "S{code}" and is_code_of(code, cluster, register)
+    }
+  }
 }
 
 spec fn shows_cluster(view: ClusterView, cluster: Cluster, survey: Survey) -> Bool {
