@@ -176,29 +176,43 @@ Around that function, again for calls that return:
   a refusal changes nothing.
 - A square has an adjusted density just when some of its ground was seen, and it's the exact one,
   rounded down. Poorer visibility, short of none, never lowers it.
-- The four functions of site_designation.stet give just what the command's own calls give: the same
-  survey or refusal, the same designation and the same two reports.
+- The six functions of site_designation.stet give just what the command's own calls give: the same
+  survey, register or refusal, the same designation, and the same reports and printed register.
 - The text from `json_report.render` is JSON that holds every cluster and link of the designation,
   with the same classes, counts, periods, squares and doubtful squares, and the right areas and
-  densities.
+  densities. With a register, each cluster has its own code or `null`. Without one, it has no `code`.
 
-The proofs start at a `Survey`, and stop at a `Designation` or its JSON. They don't show that a call
-returns without a panic, or how long it takes.
+For any register, again for calls that return:
+- A site's code is the lowest whose datum is among its squares, and no other cluster has one.
+- An update keeps every code, with its name and datum. It adds one for each site that has no datum,
+  and no others, counting on from the highest in cluster order, with a blank name and the datum
+  described above. It fails just when that would pass `S999999999`.
+- A second update for the same clusters changes nothing.
+- The rows that `--sites` is to print have each code of the updated register once, in rising order,
+  with its name, datum, status and cluster. Each site has exactly one `site` row, with the
+  designation's figures, and the codes of just the sites that it's linked to. Writing those rows as
+  CSV, and reading them back, are only tested.
+
+The proofs start at a `Survey` and a `Register`, and stop at a `Designation`, its JSON or the
+register's rows. They don't show that a call returns without a panic, or how long it takes.
 
 ## What's only tested
 - Reading the project and the sheet, writing the text report, and the names of the JSON's fields and
   cases. That includes that no row is lost inside another's note.
+- Reading and writing the register's CSV, and so that a printed register is accepted back unchanged.
+  A script follows the daily routine above, and another keeps a register of 62,500 sites.
 - That the command prints the report for the files that it was given, and its exit codes. Scripts
   run it on a valley of 250,000 squares, and with every chain limit from 1 to 100.
 - That another project can use the library. A script adds it to a new one, runs the example above,
   and compares its reports with the command's.
 - That the order of the rows doesn't matter.
 - How clusters are numbered, that reports list squares in the grid's order, and that no list of
-  unwalked, obscured or doubtful squares has one twice.
+  unwalked, obscured or doubtful squares, or of linked codes, has one twice.
 
-The claims could themselves be wrong, so clusters, doubtful squares, links and periods are also
-compared with slow models, on generated valleys and chronologies.
+The claims could themselves be wrong, so clusters, doubtful squares, links, periods and registers are
+also compared with slow models, on generated valleys, chronologies and seasons.
 
 ## What's checked as it runs
 A project's ranges, that its names are distinct and that its periods don't overlap are checked
-whenever one is made or read. Arithmetic is checked for overflow, and indexes for their range.
+whenever one is made or read. So is that a register's names have no line break, and that its datums
+are in range. Arithmetic is checked for overflow, and indexes for their range.
