@@ -1,11 +1,11 @@
 # Notes
 
 ## Open questions about the spec
-The owner has settled questions 1 to 10, whose answers are under "Other rules".
+The owner has settled questions 1 to 11, whose answers are under "Other rules".
 
-11. **How should the register show a period whose name has a line break?** A project may have one,
-   but a register with a line break in a cell is refused, and a printed one has to be accepted back.
-   So the register spells a period as the text report does, with � for each control character.
+12. **Whose halo is a thin cluster that touches two or more sites?** As a halo was defined, it's in
+   each one's, but then `--halos` would report its sherds more than once, against rule 2 below. Nothing
+   in the survey says which site it belongs to. So it's in no halo, and keeps its own section.
 
 ## Rules that must always hold
 1. No square is in two clusters, and every square with finds is in one.
@@ -27,6 +27,8 @@ The owner has settled questions 1 to 10, whose answers are under "Other rules".
 12. In a printed register, each site has exactly one `site` row, whose figures are the report's.
 13. A printed register is always accepted back, and for the same project and survey comes back
    unchanged.
+14. A halo never changes a site's own squares, figures, periods, warning or code.
+15. Without `--halos`, halos change no answer.
 
 ## Other rules
 Settled by the owner, and numbered as the questions were:
@@ -53,6 +55,7 @@ Settled by the owner, and numbered as the questions were:
    ground on the far side of a site.
 10. A note with fewer than four commas is still refused if its last line is a whole row of the
    sheet, which can happen when `notes` is the second, third or fourth column.
+11. The register spells a period as the text report does, with � for each control character.
 
 Also:
 - With a `min_visibility` of 0, no square is doubtful.
