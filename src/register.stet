@@ -1,5 +1,5 @@
 // The permanent codes that a project has issued. Each is tied to one square, its datum.
-import ./cluster { Cluster }
+import ./cluster { Cluster, holds }
 import ./grid { Square }
 import ./survey { Walked }
 
@@ -111,10 +111,6 @@ fn choose_datum(site: Cluster) -> Square {
     entry => (-entry.walls, -entry.total_sherds(), entry.square.sort_key())
   ) else panic("a site has a square")
   best.square
-}
-
-pub spec fn holds(cluster: Cluster, square: Square) -> Bool {
-  any entry in cluster.squares { entry.square == square }
 }
 
 pub spec fn holds_a_datum(cluster: Cluster, register: Register) -> Bool {

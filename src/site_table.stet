@@ -1,12 +1,12 @@
 // The table of sites: what lies at each code's datum today.
-import ./cluster { Class, Cluster, share_no_square }
+import ./cluster { Class, Cluster, are_holders, find_holders, holds, share_no_square }
 import ./dating { Status }
 import ./designation { Designation }
 import ./grid { Square }
 import ./links { Link }
 import ./project { Project }
 import ./register {
-  Code, OutOfCodes, Register, Registered, are_codes_of, has_every_site, holds, is_code_of,
+  Code, OutOfCodes, Register, Registered, are_codes_of, has_every_site, is_code_of,
 }
 import ./survey { Survey, is_unknown }
 
@@ -113,18 +113,6 @@ fn row_for(
   }
 
   Row { code, registered, standing, cluster }
-}
-
-// The position of the cluster that each square is in.
-fn find_holders(clusters: [Cluster]) -> Map<Square, Size> {
-  claim are_holders(result, clusters)
-
-  var holders = Map<Square, Size>()
-  for at, cluster in clusters {
-    for entry in cluster.squares { holders[entry.square] = at }
-  }
-
-  holders
 }
 
 // For each cluster, the codes of the sites that it could join.
@@ -248,13 +236,6 @@ pub spec fn are_linked(a: Int, b: Int, links: [Link]) -> Bool {
   any link in links {
     (link.first == a and link.second == b) or (link.first == b and link.second == a)
   }
-}
-
-spec fn are_holders(holders: Map<Square, Size>, clusters: [Cluster]) -> Bool {
-  (every square, at in holders { at < clusters.size and holds(clusters[at], square) })
-    and every cluster in clusters {
-      every entry in cluster.squares { holders.has(entry.square) }
-    }
 }
 
 spec fn are_linked_codes(linked: [[Code]], links: [Link], codes: [Code?]) -> Bool {
