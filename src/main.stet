@@ -21,7 +21,10 @@ data Options {
   json: Bool,           // print JSON in place of text
   register: AtMostOne,  // read the sites' codes from this CSV file, which is never written
   sites: Bool,          // print the updated register in place of the report, or start one
-} where not (sites and json), "--sites can't be used with --json"
+  halos: Bool,          // show the thin clusters that touch just one site in that site's section
+}
+  where not (halos and (json or sites)), "--halos can't be used with --json or --sites",
+    not (sites and json), "--sites can't be used with --json"
 
 Options is cli.Cli {
   project as "PROJECT", squares as "SQUARES", register as "--register FILE"
@@ -68,7 +71,7 @@ fn run(options: Options) {
   } else if options.json {
     json_report.render(found, survey, register)
   } else {
-    text_report.render(found, survey, register)
+    text_report.render(found, survey, register, with_halos: options.halos)
   }
 
   io.with_stdout(add => add(report)) catch e {

@@ -508,3 +508,246 @@ test "a second register is refused, so that the first one's codes aren't lost" w
     expect result == refused(2, "--register: can be given only once (see --help)")
   })
 }
+
+test "--halos ends each site's section with its halo" with scenarios {
+  stdout = """
+    19 squares walked, with 51 sherds and 3 walls
+    2 sites, 1 scatter and 1 cluster of isolated finds
+
+    Cluster 1: site
+      Squares    (1,1) (2,1)
+      Area       800 m²
+      Density    500 to 750 adjusted sherds per hectare (core)
+      Walls      0
+      Sherds     32 (Wari 5, Chimú 8, plain 19)
+      Confirmed  Middle Horizon (5 diagnostic, 8 ambiguous)
+      Possible   Late Intermediate (0 diagnostic, 8 ambiguous)
+      Possible   Late Horizon (0 diagnostic, 8 ambiguous)
+      Unwalked   (3,1)
+      Obscured   (3,0)
+      Halo       (1,2) (2,2)
+      In halo    6 (Chimú 1, plain 5)
+
+    Cluster 2: site
+      Squares    (5,1)
+      Area       400 m²
+      Density    428 adjusted sherds per hectare (core)
+      Walls      3
+      Sherds     12 (Chimú 9, Inca 1, plain 2)
+      Possible   Middle Horizon (0 diagnostic, 9 ambiguous)
+      Possible   Late Intermediate (0 diagnostic, 9 ambiguous)
+      Possible   Late Horizon (1 diagnostic, 9 ambiguous)
+      Unwalked   (4,1)
+      Halo       (6,2)
+      In halo    1 (Gallinazo 1)
+
+    Sites 1 and 2 could be joined by as few as 2 squares
+      Unwalked   (3,1) (4,1)
+      Obscured   (3,0)
+
+    """
+  with_example(() => {
+    expect run_command("--halos project.json squares.csv") == CommandResult { stdout }
+  })
+}
+
+// A sheet for a field whose corner is (0,0), and which is in full view and empty but for these
+// rows.
+fn field(width: Size, height: Size, rows: [Str]) -> Text {
+  lines = List.filled_by(width * height, at => {
+    square = "{at % width},{at / width},"
+    "{rows.first_where(row => row.starts_with(square)) else "{square}100,0,0,0,0,0,0"}\n"
+  })
+
+  "{header}\n{lines.join("")}"
+}
+
+test "--halos lists several clusters together, however far they trail" with scenarios {
+  squares = field(8, 5, [
+    "1,1,100,0,0,0,0,1,0", "6,1,100,0,0,0,0,0,1", "2,2,100,0,0,2,0,0,3", "3,2,100,2,0,0,0,0,12",
+    "4,2,100,0,0,2,0,0,0", "5,2,100,0,1,0,0,0,0", "1,3,100,0,0,0,0,0,1",
+  ])
+  stdout = """
+    40 squares walked, with 23 sherds and 2 walls
+    1 site, 1 scatter and 1 cluster of isolated finds
+
+    Cluster 1: site
+      Squares    (3,2)
+      Area       400 m²
+      Density    300 adjusted sherds per hectare (core)
+      Walls      2
+      Sherds     12 (plain 12)
+      Halo       (1,1) (6,1) (2,2) (4,2) (5,2) (1,3)
+      In halo    11 (Gallinazo 1, Wari 4, Inca 1, plain 5)
+
+    """
+  with_example(() => {
+    write_file("squares.csv", squares)
+    expect run_command("--halos project.json squares.csv") == CommandResult { stdout }
+  })
+}
+
+test "--halos goes by the project's neighbors" with scenarios {
+  by_corners = """
+    16 squares walked, with 1 sherd and 2 walls
+    1 site, 0 scatters and 1 cluster of isolated finds
+
+    Cluster 1: site
+      Squares    (1,1)
+      Area       400 m²
+      Density    0 adjusted sherds per hectare (core)
+      Walls      2
+      Sherds     0
+      Halo       (2,2)
+      In halo    1 (Inca 1)
+
+    """
+  by_edges = """
+    16 squares walked, with 1 sherd and 2 walls
+    1 site, 0 scatters and 1 cluster of isolated finds
+
+    Cluster 1: site
+      Squares    (1,1)
+      Area       400 m²
+      Density    0 adjusted sherds per hectare (core)
+      Walls      2
+      Sherds     0
+
+    Cluster 2: isolated finds
+      Squares    (2,2)
+      Area       400 m²
+      Density    25 adjusted sherds per hectare (thin)
+      Walls      0
+      Sherds     1 (Inca 1)
+      Possible   Late Horizon (1 diagnostic, 0 ambiguous)
+
+    """
+  with_example(() => {
+    write_file("squares.csv", field(4, 4, ["1,1,100,2,0,0,0,0,0", "2,2,100,0,0,0,0,1,0"]))
+    expect run_command("--halos project.json squares.csv") == CommandResult { stdout: by_corners }
+
+    write_file("project.json", project_file.replace("edges_and_corners", "edges"))
+    expect run_command("--halos project.json squares.csv") == CommandResult { stdout: by_edges }
+  })
+}
+
+test "--halos gives no halo to a core cluster that isn't a site" with scenarios {
+  stdout = """
+    21 squares walked, with 17 sherds and 2 walls
+    1 site, 2 scatters and 0 clusters of isolated finds
+
+    Cluster 1: scatter
+      Squares    (1,1)
+      Area       400 m²
+      Density    300 adjusted sherds per hectare (core)
+      Walls      0
+      Sherds     12 (plain 12)
+
+    Cluster 2: site
+      Squares    (5,1)
+      Area       400 m²
+      Density    0 adjusted sherds per hectare (core)
+      Walls      2
+      Sherds     0
+
+    Cluster 3: scatter
+      Squares    (2,1)
+      Area       400 m²
+      Density    125 adjusted sherds per hectare (thin)
+      Walls      0
+      Sherds     5 (plain 5)
+
+    """
+  with_example(() => {
+    write_file("squares.csv", field(7, 3, [
+      "1,1,100,0,0,0,0,0,12", "2,1,100,0,0,0,0,0,5", "5,1,100,2,0,0,0,0,0",
+    ]))
+    expect run_command("--halos project.json squares.csv") == CommandResult { stdout }
+  })
+}
+
+test "--halos works with --register" with scenarios {
+  squares = field(7, 3, [
+    "1,1,100,0,0,0,2,0,0", "2,1,100,2,0,0,0,0,0", "3,1,,,,,,,", "4,1,100,3,0,0,0,0,4",
+    "5,1,100,0,0,1,0,0,6",
+  ])
+  stdout = """
+    20 squares walked, with 13 sherds and 5 walls
+    2 sites, 1 scatter and 1 cluster of isolated finds
+
+    Cluster 1: site
+      Squares    (2,1)
+      Area       400 m²
+      Density    0 adjusted sherds per hectare (core)
+      Walls      2
+      Sherds     0
+      Unwalked   (3,1)
+      Halo       (1,1)
+      In halo    2 (Chimú 2)
+
+    Cluster 2 (S7): site
+      Squares    (4,1)
+      Area       400 m²
+      Density    100 adjusted sherds per hectare (core)
+      Walls      3
+      Sherds     4 (plain 4)
+      Unwalked   (3,1)
+      Halo       (5,1)
+      In halo    7 (Wari 1, plain 6)
+
+    Sites 1 and 2 (S7) could be joined by as few as 1 square
+      Unwalked   (3,1)
+
+    """
+  with_example(() => {
+    write_file("squares.csv", squares)
+    expect run_with("code,name,east,north\nS7,Pampa,4,1\n", "--halos") == CommandResult { stdout }
+  })
+}
+
+test "with --halos, a cluster that touches two sites keeps its section and its number"
+    with scenarios {
+  squares = field(6, 3, [
+    "1,1,100,0,0,0,0,1,0", "2,1,100,2,0,0,0,0,0", "3,1,100,0,0,0,0,0,5", "4,1,100,3,0,0,0,0,0",
+  ])
+  stdout = """
+    18 squares walked, with 6 sherds and 5 walls
+    2 sites, 1 scatter and 1 cluster of isolated finds
+
+    Cluster 1: site
+      Squares    (2,1)
+      Area       400 m²
+      Density    0 adjusted sherds per hectare (core)
+      Walls      2
+      Sherds     0
+      Halo       (1,1)
+      In halo    1 (Inca 1)
+
+    Cluster 2: site
+      Squares    (4,1)
+      Area       400 m²
+      Density    0 adjusted sherds per hectare (core)
+      Walls      3
+      Sherds     0
+
+    Cluster 4: scatter
+      Squares    (3,1)
+      Area       400 m²
+      Density    125 adjusted sherds per hectare (thin)
+      Walls      0
+      Sherds     5 (plain 5)
+
+    """
+  with_example(() => {
+    write_file("squares.csv", squares)
+    expect run_command("--halos project.json squares.csv") == CommandResult { stdout }
+  })
+}
+
+test "--halos can't be used with --json or --sites" with scenarios {
+  options = each("--json", "--sites", "--json --sites")
+  with_example(() => {
+    expect run_command("--halos {options} project.json squares.csv")
+      == refused(2, "--halos can't be used with --json or --sites (see --help)")
+  })
+}

@@ -1,23 +1,31 @@
 // A designation as text, for people to read. Clusters are numbered from 1.
 import printf
 import ./cluster { Cluster }
-import ./dating { PeriodSupport }
+import ./dating { PeriodSupport, Pottery }
 import ./designation { Designation }
 import ./grid { Square }
+import ./halos { Halo, find_halos }
 import ./links { Link }
 import ./register { Code, Register, code_label }
 import ./survey { Survey }
 
-pub fn render(designation: Designation, survey: Survey, register: Register? = none) -> Text {
+pub fn render(
+  designation: Designation,
+  survey: Survey,
+  register: Register? = none,
+  with_halos: Bool = false,
+) -> Text {
   codes = (register else Register {}).site_codes(designation.clusters)
+  halos = if with_halos { find_halos(designation.clusters, survey.project) } else { Map() }
+  in_a_halo = Set.of(halos.values().flat_map(halo => halo.members))
+
   var sections: List<Text> = [summary(designation.clusters, survey)]
   for index, cluster in designation.clusters {
-    sections.push(
-      section(
-        "Cluster {cluster_label(index, codes)}: {cluster.class.label}",
-        cluster_rows(cluster, survey),
-      )
-    )
+    if in_a_halo.has(index) { continue }
+
+    var rows = cluster_rows(cluster, survey)
+    if halos.get(index) is some(halo) { rows.extend(halo_rows(halo)) }
+    sections.push(section("Cluster {cluster_label(index, codes)}: {cluster.class.label}", rows))
   }
 
   for link in designation.links {
@@ -40,7 +48,6 @@ fn summary(clusters: [Cluster], survey: Survey) -> Text {
 
 fn cluster_rows(cluster: Cluster, survey: Survey) -> List<(Text, Text)> {
   squares = cluster.squares.map(entry => entry.square).sorted_by(square => square.sort_key())
-  styles = cluster.pottery.filter(lot => lot.sherds > 0).map(lot => "{lot.style.name} {lot.sherds}")
   kind = if cluster.is_core { "core" } else { "thin" }
 
   var rows: List<(Text, Text)> = [
@@ -48,12 +55,21 @@ fn cluster_rows(cluster: Cluster, survey: Survey) -> List<(Text, Text)> {
     ("Area", "{cluster.area(survey.project)} m²"),
     ("Density", "{density_range(cluster, survey)} ({kind})"),
     ("Walls", "{cluster.walls}"),
-    ("Sherds", if styles.is_empty() { "0" } else { "{cluster.sherds} ({styles.join(", ")})" }),
+    ("Sherds", sherd_counts(cluster.pottery)),
   ]
   rows.extend(cluster.periods.map(period_row))
   if not cluster.doubtful.is_empty() { rows.push(("Doubtful", labels(cluster.doubtful))) }
   if warning(cluster) is some(text) { rows.push(("Warning", text)) }
   rows + unresolved_rows(cluster.unresolved, survey)
+}
+
+fn halo_rows(halo: Halo) -> List<(Text, Text)> {
+  [("Halo", labels(halo.squares)), ("In halo", sherd_counts(halo.pottery))]
+}
+
+fn sherd_counts(pottery: [Pottery]) -> Text {
+  styles = pottery.filter(lot => lot.sherds > 0).map(lot => "{lot.style.name} {lot.sherds}")
+  if styles.is_empty() { "0" } else { "{pottery.sum(lot => lot.sherds)} ({styles.join(", ")})" }
 }
 
 fn density_range(cluster: Cluster, survey: Survey) -> Text {
