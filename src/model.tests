@@ -3,6 +3,7 @@ import random
 import ./cluster { Class }
 import ./designation { designate }
 import ./grid { Neighbors, Square }
+import ./halos { find_halos }
 import ./project { Criteria }
 import ./samples { at, criteria, survey_of, walked }
 import ./survey { Walked }
@@ -225,6 +226,32 @@ test "matches the model" (seed: u64, neighbors: Neighbors, gap: Gap) {
   expect sample.expected_links(expected) == actual.links.map(
     link => (Int(link.first), Int(link.second), link.fewest_squares, link.squares)
   )
+}
+
+// The thin squares that can be reached from the site without leaving thin ground.
+fn Valley.thin_ground_from(self, site: Expected) -> List<Square> {
+  thin = region.filter(square => kind_of(@ground_at(square)) == :thin)
+  @spread(site.squares, thin).filter(square => thin.has(square))
+}
+
+test "halos match the model" (seed: u64, neighbors: Neighbors) {
+  sample = valley(seed, neighbors, 1)
+  survey = survey_of(sample.entries(), sample.rules)
+  actual = find_halos(designate(survey).clusters, survey.project)
+  reached = sample.expected_clusters().map(each => {
+    if each.class == :site { sample.thin_ground_from(each) } else { [] }
+  })
+
+  for index, thin in reached {
+    squares = thin.filter(square => reached.count(other => other.has(square)) == 1)
+    expect actual.has(index) == not squares.is_empty()
+
+    halo = actual.get(index) else continue
+    ground = squares.map(square => sample.ground_at(square))
+    expect halo.squares == squares
+    expect halo.pottery.map(lot => Int(lot.sherds))
+      == [ground.sum(each => each.fine), ground.sum(each => each.wide)]
+  }
 }
 
 test "the order of the records doesn't matter" (seed: u64, neighbors: Neighbors, gap: Gap) {

@@ -9,7 +9,7 @@ fn read_sections(report: Str) -> List<Section> {
   var sections = List<Section>()
   for line in report.lines()[2..] {
     if line.starts_with(" ") {
-      (heading, some(value)) = line.trim().cut(' ') else panic("a row has a value")
+      (heading, some(value)) = line.trim().cut_text("  ") else panic("a row has a value")
       sections[sections.size - 1].rows.push((heading, value.trim()))
     } else if not line.is_empty() {
       sections.push(Section { title: line, rows: [] })
@@ -136,4 +136,57 @@ test "ground that couldn't be seen isn't said to have no pottery" {
     "900 adjusted sherds per hectare, partly unknown (core)",
     "0 adjusted sherds per hectare (core)",
   ]
+}
+
+test "with halos, each square with finds, each sherd and each wall is still shown once" (
+  seed: u64,
+) {
+  survey = some_survey(seed)
+  sections = read_sections(render(designate(survey), survey, with_halos: true))
+  entries = survey.walked.values().filter(entry => entry.has_finds())
+
+  squares = sections.flat_map(shown => shown.squares("Squares") + shown.squares("Halo"))
+  expect squares.sorted_by(square => square.sort_key()) == entries.map(entry => entry.square)
+  expect sections.sum(shown => shown.numbers("Walls").sum()) == entries.sum(entry => entry.walls)
+
+  counts = sections.flat_map(shown => shown.values("Sherds") + shown.values("In halo"))
+  expect counts.sum(text => numbers_in(text)[0]) == entries.sum(entry => entry.total_sherds())
+  for index, style in survey.project.styles {
+    shown = counts.filter_map(text => text.cut_text(style.name).1).sum(rest => numbers_in(rest)[0])
+    expect shown == entries.sum(entry => entry.sherds[index])
+  }
+}
+
+test "halos only add two rows to sites, and take away their own clusters' sections" (seed: u64) {
+  survey = some_survey(seed)
+  found = designate(survey)
+  register = Register {}.updated(found.clusters)
+  plain = render(found, survey, register)
+  report = render(found, survey, register, with_halos: true)
+  expect report.lines()[..2] == plain.lines()[..2]
+
+  var sections = read_sections(report)
+  in_halos = sections.flat_map(shown => shown.squares("Halo"))
+  for edit shown in sections {
+    if shown.title.ends_with(": site") and shown.rows is [.., ("Halo", _), ("In halo", _)] {
+      shown.rows.truncate(shown.rows.size - 2)
+    }
+  }
+
+  expect sections == read_sections(plain).filter(shown => {
+    not shown.squares("Squares").any(square => in_halos.has(square))
+  })
+}
+
+test "halos hide no site, and no unknown ground beside one" (seed: u64) {
+  survey = some_survey(seed)
+  found = designate(survey)
+  sections = read_sections(render(found, survey, with_halos: true))
+  for index, site in found.clusters {
+    if site.class != :site { continue }
+
+    expect sections.any(shown => {
+      shown.title == "Cluster {index + 1}: site" and shown.lists_unresolved(site.unresolved, survey)
+    })
+  }
 }
