@@ -95,11 +95,17 @@ pub fn designate(recorded: Survey) -> Designation {
   designation.designate(recorded)
 }
 
-// The report for people. `found` has to be the designation of this very survey.
-pub fn render_text(found: Designation, recorded: Survey, issued: Register? = none) -> Text {
-  claim result == text_report.render(found, recorded, issued)
+// The report for people, in which `with_halos` does what --halos does. `found` has to be the
+// designation of this very survey.
+pub fn render_text(
+  found: Designation,
+  recorded: Survey,
+  issued: Register? = none,
+  with_halos: Bool = false,
+) -> Text {
+  claim result == text_report.render(found, recorded, issued, with_halos)
 
-  text_report.render(found, recorded, issued)
+  text_report.render(found, recorded, issued, with_halos)
 }
 
 // The report for programs. `found` has to be the designation of this very survey.

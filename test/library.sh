@@ -27,6 +27,9 @@ with_register > src/coded.txt
 with_register --json > src/coded.json
 with_register --sites > src/sites.csv
 
+"$PROGRAM" --halos src/project.json src/squares.csv > src/halos.txt
+with_register --halos > src/coded_halos.txt
+
 sed -n '/^```stet$/,/^```$/p' "$library/README.md" | grep -v '^```' > src/readme.stet
 cat > src/readme.tests <<'END'
 const project_file: [u8] = embed "project.json"
@@ -41,6 +44,8 @@ const register_file: [u8] = embed "register.csv"
 const coded_text_file: [u8] = embed "coded.txt"
 const coded_json_file: [u8] = embed "coded.json"
 const sites_file: [u8] = embed "sites.csv"
+const halos_file: [u8] = embed "halos.txt"
+const coded_halos_file: [u8] = embed "coded_halos.txt"
 
 test "the README's example finds its site" { expect count_sites(project_file.utf8_lossy()) == 1 }
 
@@ -71,6 +76,15 @@ test "a caller gets the same register, and the same codes in the reports" {
 
   started = site_designation.render_sites(found, survey, site_designation.Register {})
   expect site_designation.read_register(started).codes.keys() == [1, 2]
+}
+
+test "a caller gets the same halos, with or without a register" {
+  survey = site_designation.read_survey(squares_file.utf8_lossy(), Project.from_json(project_file))
+  found = designate(survey)
+  register = site_designation.read_register(register_file.utf8_lossy())
+  expect site_designation.render_text(found, survey, with_halos: true) == halos_file.utf8_lossy()
+  expect site_designation.render_text(found, survey, register, with_halos: true)
+    == coded_halos_file.utf8_lossy()
 }
 END
 stet test src/readme.tests
