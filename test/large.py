@@ -4,6 +4,7 @@ import json
 import os
 import pathlib
 import random
+import re
 import subprocess
 
 PROJECT = pathlib.Path(__file__).parent.parent / "example" / "project.json"
@@ -80,7 +81,28 @@ def a_register_of_many_sites():
     assert designate(rows, "--sites", "--register", register) == printed
 
 
+def halos_of(is_ruin):
+    """The "In halo" rows for a valley in which each square has a ruin or one sherd."""
+    rows = [
+        (east, north, 90, 2, 0, 0, 0, 0, 0) if is_ruin(east, north) else (east, north, 90, 0, 0, 0, 0, 0, 1)
+        for north in range(500)
+        for east in range(500)
+    ]
+    report = designate(rows, "--halos")
+    counts = re.findall(r"^  (?:Sherds|In halo) +(\d+)", report, re.MULTILINE)
+    assert sum(map(int, counts)) == sum(row[-1] for row in rows)
+    return re.findall(r"^  In halo +(.*)", report, re.MULTILINE)
+
+
+def large_halos():
+    """One huge halo, a halo of 62,500 clusters, and a cluster that touches 62,500 sites."""
+    assert halos_of(lambda east, north: east == north == 0) == ["249999 (plain 249999)"]
+    assert halos_of(lambda east, north: east % 2 or north % 2) == ["62500 (plain 62500)"]
+    assert halos_of(lambda east, north: east % 2 and north % 2) == []
+
+
 patchy_valley()
 one_huge_site()
 one_doubtful_site()
 a_register_of_many_sites()
+large_halos()
