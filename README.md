@@ -64,6 +64,28 @@ or fourth column, so is a note of several lines whose last has just one comma fo
 `notes`, as that line is then a whole row. To have a real note accepted, put it on one line, or use
 semicolons for its commas.
 
+## Halos
+    out/designate --halos example/project.json example/squares.csv
+
+A site's *halo* is the thin clusters that touch it and no other site, whether they're scatters or
+isolated finds. A cluster touches a site if one of its squares is a neighbor of one of the site's, by
+the project's `neighbors`. The whole cluster counts, however far it trails away.
+
+With `--halos`, a cluster in a halo has no section of its own in the text report. Instead, the site's
+section ends with the halo's squares, in the grid's order, and their raw sherds:
+
+      Halo       (1,2) (2,2)
+      In halo    6 (Chimú 1, plain 5)
+
+A site with no halo has neither row. The rest of the report is the same, so the opening lines still
+count every cluster, and cluster numbers may skip. The option works with `--register`, and exits
+with 2 if it's used with `--json` or `--sites`.
+
+- **A thin cluster that touches two or more sites is in no halo,** and keeps its own section, so that
+  its sherds are reported only once. Look for those sections when you fill in the sites' forms.
+- To see a halo's periods, and the unwalked or obscured squares in and around it, leave the option
+  out. Those beside the site itself, or that could join sites, are listed either way.
+
 ## The site register
 Cluster numbers shift as you walk, so write a site's *code* on its bags and forms. Each code, from
 `S1` to `S999999999`, is tied for good to one square, its *datum*. A site's code is the lowest whose
@@ -140,6 +162,7 @@ pub fn count_sites(project_json: Str) -> Int {
 `read_survey` builds a survey from CSV, and `render_text` and `render_json` write the reports. A
 `Cluster` (src/cluster.stet) has its squares, totals, periods, doubtful squares and unresolved
 neighbors, and a `Link` (src/links.stet) has the squares that could join two sites.
+`render_text(found, survey, with_halos: true)` writes the report that `--halos` prints.
 
 `read_register` reads a `Register`, which both reports take as an optional third argument.
 `render_sites` writes the updated register, or starts one from `Register {}`. To have the codes as
@@ -193,14 +216,23 @@ For any register, again for calls that return:
   designation's figures, and the codes of just the sites that it's linked to. Writing those rows as
   CSV, and reading them back, are only tested.
 
-The proofs start at a `Survey` and a `Register`, and stop at a `Designation`, its JSON or the
-register's rows. They don't show that a call returns without a panic, or how long it takes.
+For the halos of any designation, again for calls that return:
+- A cluster is in a site's halo exactly when it's thin, and touches that site and no other. Only
+  sites have halos, and none is empty.
+- No cluster is in two halos, or twice in one.
+- A halo has just its clusters' squares, and the sums of their sherds for each style. Printing halos
+  is only tested.
+
+The proofs start at a `Survey` and a `Register`, and stop at a `Designation`, its JSON, its halos or
+the register's rows. They don't show that a call returns without a panic, or how long it takes.
 
 ## What's only tested
 - Reading the project and the sheet, writing the text report, and the names of the JSON's fields and
   cases. That includes that no row is lost inside another's note.
 - Reading and writing the register's CSV, and so that a printed register is accepted back unchanged.
   A script follows the daily routine above, and another keeps a register of 62,500 sites.
+- That a report with `--halos` still shows every sherd and wall once, and only adds the two rows and
+  drops the halos' own sections. So it's only tested that a site's other rows and code are unchanged.
 - That the command prints the report for the files that it was given, and its exit codes. Scripts
   run it on a valley of 250,000 squares, and with every chain limit from 1 to 100.
 - That another project can use the library. A script adds it to a new one, runs the example above,
@@ -209,8 +241,8 @@ register's rows. They don't show that a call returns without a panic, or how lon
 - How clusters are numbered, that reports list squares in the grid's order, and that no list of
   unwalked, obscured or doubtful squares, or of linked codes, has one twice.
 
-The claims could themselves be wrong, so clusters, doubtful squares, links, periods and registers are
-also compared with slow models, on generated valleys, chronologies and seasons.
+The claims could themselves be wrong, so clusters, doubtful squares, links, halos, periods and
+registers are also compared with slow models, on generated valleys, chronologies and seasons.
 
 ## What's checked as it runs
 A project's ranges, that its names are distinct and that its periods don't overlap are checked
