@@ -170,65 +170,72 @@ data, `register.updated(clusters)` issues the new ones, and `register.site_codes
 each cluster's.
 
 ## What's proved
-Whenever `designate` returns, for any survey:
+These rules hold for any survey and register, once they've been read. Reading the files, and printing
+the text report and the register, are only tested. Nor is it proved that the program always finishes
+without a panic, or how long it takes.
+
+Squares:
+- A new survey has the project that it was given, and no squares.
+- A survey accepts a square exactly when it's new and in range, has a count for each style and at
+  most a billion sherds, and has no sherds if its visibility is 0. It's stored as it was given, and a
+  refusal changes nothing.
+- A square has an adjusted density just when some of its ground was seen, and it's the exact one,
+  rounded down. Poorer visibility, if it's still above 0, never lowers it.
+
+Clusters:
 - No square is in two clusters. Every square with finds is in one, just as it was recorded.
-- A cluster's counts are the sums of its squares', and the clusters' add up to the survey's, for
-  walls and for each style.
+- A cluster's counts are the sums of its squares' counts. The clusters add up to the whole survey,
+  for walls and for each style.
 - Each cluster is in one piece and is all core or all thin, judged by the exact density. No two of
   the same kind touch.
 - A cluster is a site, a scatter or isolated finds exactly when the criteria above say so.
-- Each cluster lists all the unwalked and obscured squares in or beside it, and no others.
-- Each cluster lists all its doubtful squares, judged exactly, and no others. A site's
-  `sites_without_doubtful` is the number of pieces that its other squares fall into and that meet the
-  site criteria on their own finds. Any other cluster's is 0. Printing the warning is only tested.
-- Each cluster lists all the periods that its sherds could be from, and no others, with the right
-  numbers of diagnostic and ambiguous sherds. A period is confirmed exactly when it has enough
-  diagnostic ones.
-- A period is confirmed only if the cluster has sherds of a style that lies within it and reaches no
-  other period.
-- If a chain of unwalked or obscured squares within the project's limit could join two sites, they
-  have one link, which lists all of its squares. A link lists only squares on such chains, and gives
-  the length of the shortest. [NOTES.md](NOTES.md) says where a chain may go.
+- Each cluster lists all its doubtful squares, and no others. A site's `sites_without_doubtful` is
+  the number of sites that its other squares would make on their own. Any other cluster's is 0.
 - Finding more never costs a site. Its squares are still in one site if every core square keeps at
-  least its sherds and walls, at the same or a poorer visibility, whatever turns up elsewhere.
+  least its sherds and walls, at the same or a poorer visibility, whatever turns up elsewhere. A
+  clearer second look can still cost a site, since it may lower a density.
 
-Around that function, again for calls that return:
-- A new survey has the project that it was given, and no squares.
-- `Survey.record` accepts a square exactly when it's new and in range, has a count for each style
-  and at most a billion sherds, and has none at a visibility of 0. It's stored as it was given, and
-  a refusal changes nothing.
-- A square has an adjusted density just when some of its ground was seen, and it's the exact one,
-  rounded down. Poorer visibility, short of none, never lowers it.
-- The six functions of site_designation.stet give just what the command's own calls give: the same
-  survey, register or refusal, the same designation, and the same reports and printed register.
-- The text from `json_report.render` is JSON that holds every cluster and link of the designation,
-  with the same classes, counts, periods, squares and doubtful squares, and the right areas and
-  densities. With a register, each cluster has its own code or `null`. Without one, it has no `code`.
+Periods:
+- Each cluster lists all the periods that its dated sherds could be from, and no others, with the
+  right numbers of diagnostic and ambiguous sherds.
+- A period is confirmed exactly when it has enough diagnostic sherds. Styles that span several
+  periods never confirm one.
 
-For any register, again for calls that return:
-- A site's code is the lowest whose datum is among its squares, and no other cluster has one.
-- An update keeps every code, with its name and datum. It adds one for each site that has no datum,
-  and no others, counting on from the highest in cluster order, with a blank name and the datum
-  described above. It fails just when that would pass `S999999999`.
-- A second update for the same clusters changes nothing.
-- The rows that `--sites` is to print have each code of the updated register once, in rising order,
-  with its name, datum, status and cluster. Each site has exactly one `site` row, with the
-  designation's figures, and the codes of just the sites that it's linked to. Writing those rows as
-  CSV, and reading them back, are only tested.
+Unwalked and obscured ground:
+- Each cluster lists all such squares in or beside it, and no others.
+- If a chain of them within `max_gap_squares` could join two sites, the sites have one *link*. It
+  lists the squares of all such chains, and no others, and gives the length of the shortest. A chain
+  may double back, or cross a core cluster that isn't a site. One that crosses a third site doesn't
+  count.
 
-For the halos of any designation, again for calls that return:
+Halos:
 - A cluster is in a site's halo exactly when it's thin, and touches that site and no other. Only
-  sites have halos, and none is empty.
+  sites have halos, and no halo is empty.
 - No cluster is in two halos, or twice in one.
-- A halo has just its clusters' squares, and the sums of their sherds for each style. Printing halos
-  is only tested.
+- A halo has just its clusters' squares, and the sums of their sherds for each style.
 
-The proofs start at a `Survey` and a `Register`, and stop at a `Designation`, its JSON, its halos or
-the register's rows. They don't show that a call returns without a panic, or how long it takes.
+The register:
+- A site's code is the lowest whose datum is among its squares. Only sites have codes.
+- An update keeps every code, with its name and datum. It adds a code for each site that has no
+  datum, and no others. New codes count on from the highest in cluster order, and have a blank name
+  and the datum described above. The update fails just when they would pass `S999999999`.
+- A second update for the same clusters changes nothing.
+- The rows that are worked out for `--sites` have each code of the updated register once, in rising
+  order, with its name, datum, status and cluster. Each site has exactly one `site` row, with its own
+  figures, and the codes of just the sites that it's linked to.
+
+The JSON report:
+- It's valid JSON that holds every cluster and link, with the right classes, counts, periods, squares,
+  doubtful squares, areas and densities.
+- With a register, each cluster has its own code or `null`. Without one, it has no `code`.
+
+The library:
+- Its six functions give the same answers and refusals as the code that the command is built on. That
+  the command passes that code the right files and options is only tested.
 
 ## What's only tested
-- Reading the project and the sheet, writing the text report, and the names of the JSON's fields and
-  cases. That includes that no row is lost inside another's note.
+- Reading the project and the sheet, and so that no row is lost inside another's note.
+- Writing the text report, with its warnings and codes, and the names of the JSON's fields and cases.
 - Reading and writing the register's CSV, and so that a printed register is accepted back unchanged.
   A script follows the daily routine above, and another keeps a register of 62,500 sites.
 - That a report with `--halos` still shows every sherd and wall once, and only adds the two rows and
