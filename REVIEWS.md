@@ -43,3 +43,60 @@ header is `east,north,visibility,walls,Gallinazo,Wari,Chimú,Inca,plain`.
    with S1 at (0,0) and S2 at (9,0) that has lost its last row is accepted, and a new site at (5,0)
    then gets S2. README.md warns only against deleting rows. Likewise, a sheet that ends in `,15` and
    is cut to `,1` is read as 1 sherd, which can cost a site.
+
+## 2027-01-08, at 2bf880e (a second look)
+I too found no wrong answer or panic in the command or the library. There are two more bugs in
+README.md's daily routine, and each can give a code to other ground, against NOTES.md's rule 11. The
+cases use the project and header above, and start from a register with no codes unless they say so.
+
+### What I tried
+- The routine when things go wrong: a restore from its copies, two runs at once, a sheet that changes
+  between them, a run that's killed, and a register that's open in an editor.
+- About 70 odd projects and sheets: JSON values of the wrong kind, nulls, deep nesting, line endings,
+  spellings of numbers, and inch marks. Each was read rightly or refused.
+- Awkward shapes of up to 300,000 squares: diagonals, combs, checkerboards, transects, strings of
+  doubtful squares, and 200,000 codes merged in one site. Each took under 2 s. With 2,000 styles and
+  200 periods, 2,000 clusters took 4 s.
+- From another project, registers and periods built in code, with generated names. Each printed
+  register came back unchanged.
+
+### Bugs
+1. **Restoring the register from the routine's newest copy loses the last run's codes, and the next
+   run can give them to other sites.**
+   - Input: follow the routine with the row `9,0,90,2,0,0,0,0,0`, which gets S1. The next day, add
+     `0,0,90,2,0,0,0,0,0`, and make the slip that README.md describes, `> register.csv`. As it says,
+     "restore it from a copy": take the newest `register-*.csv`. Then follow the routine.
+   - Right: (9,0) is still S1, which is on its bags by now, and (0,0) is S2. At the least, the user is
+     told that the copy lacks codes that are in use.
+   - Seen: no copy has S1. The routine exits with 0 and no warning, S1 is (0,0), and S2 is (9,0).
+2. **Two runs of the routine that overlap in one folder can give one code to two sites, or empty the
+   register.** It depends on timing, and a run takes under a second, so this should be rare.
+   - Input: a sheet with `9,0,90,2,0,0,0,0,0`, and `E,N,90,0,0,0,0,0,1` for each E from 0 to 499 and N
+     from 10 to 509. Start the routine, with the release build. After 0.15 s, add
+     `0,0,90,2,0,0,0,0,0` and start it again.
+   - Right: once S1 is in the register at (9,0), it stays there. A run that fails changes nothing.
+   - Seen, in 11 of 20 tries: the first run exits with 0, and `report.txt` has S1 at (9,0). But
+     `register.csv` ends up with S1 at (0,0). The second run exits with 1, and says only
+     `mv: cannot stat 'register.new'`.
+   - Also seen: with example/squares.csv and a register of `S1,Cerro,5,1`, two runs started within
+     10 ms left `register.csv` with 0 bytes in 16 of 300 tries. README.md says that it's replaced "only
+     if the new one was printed in full". Both runs exited with 1, and a dated copy still had S1.
+
+### For the owner to decide
+1. **Should anything guard against saving names over a newer register?** Follow the routine with
+   `0,5,90,2,0,0,0,0,0`, and open the register to name S1. While it's open, add `9,0,90,2,0,0,0,0,0`
+   and follow the routine, which issues S2. Saving the name now drops S2. Add `0,0,90,2,0,0,0,0,0`, and
+   the next run gives it S2, with no warning. README.md warns of "two copies", but not that an open
+   spreadsheet is one.
+2. **Should a site keep its code when only its datum drops out?** Take `0,0,30,0,0,0,0,0,9`, and
+   `E,0,30,0,0,0,0,0,8` for E from 1 to 4: that's S1. A second look sets the visibility of (0,0) to
+   100. The other four squares are still a site, but it becomes S2, and S1 reads `scatter`. Nothing
+   ties the bags marked S1 to S2. This follows the rules for codes as they were asked for.
+3. **Should ground that couldn't be seen count as walked in the opening line?** A sheet of
+   `0,0,0,0,0,0,0,0,0` and `1,0,5,0,0,0,0,0,0` gives "2 squares walked, with 0 sherds and 0 walls", just
+   as bare, empty ground would. Neither report mentions an obscured square that's away from every
+   cluster and link.
+4. **Should the library refuse a designation that's out of date?** Record 2 walls at (0,0), call
+   `designate`, record 2 more at (1,0) with a visibility of 90, and call `render_text`. It says "2
+   squares walked, with 0 sherds and 2 walls", and lists (1,0) as `Obscured`. The function's comment
+   rules this out, but nothing checks it, and README.md doesn't say so.
