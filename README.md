@@ -105,14 +105,13 @@ Once for the whole project, make a register with no codes. This refuses to repla
 (set -C; echo code,name,east,north > register.csv)
 ```
 
-Each day, after adding the new squares, run this. It replaces the register only if the new one was
-printed in full, and keeps a dated copy of the old one.
+Each day, after adding the new squares, run [daily.sh](daily.sh) in the folder that has
+`project.json`, `squares.csv` and `register.csv`. It uses the `out/designate` that's beside it, so
+from another folder, give the script's path. It replaces the register only if the new one was
+printed in full, keeps a dated copy of the old one, and writes `report.txt`.
 
 ```sh
-out/designate --sites --register register.csv project.json squares.csv > register.new &&
-  cp register.csv "register-$(date +%Y%m%d-%H%M%S).csv" &&
-  mv register.new register.csv &&
-  out/designate --register register.csv project.json squares.csv > report.txt
+sh daily.sh
 ```
 
 - **Never print straight to the register.** With `> register.csv`, the shell empties it before it's

@@ -5,7 +5,7 @@ project=$(dirname "$0")/..
 
 mkdir out
 ln -s "$PROGRAM" out/designate
-cp "$project/example/project.json" "$project/example/squares.csv" .
+cp "$project/daily.sh" "$project/example/project.json" "$project/example/squares.csv" .
 
 # Runs the README's first or second block of shell.
 follow() {
