@@ -29,6 +29,8 @@ The owner has settled questions 1 to 11, whose answers are under "Other rules".
    unchanged.
 14. A halo never changes a site's own squares, figures, periods, warning or code.
 15. Without `--halos`, halos change no answer.
+16. Once the daily routine has issued a code, no later run gives it to other ground, so long as the
+   copies are kept.
 
 ## Other rules
 Settled by the owner, and numbered as the questions were:
@@ -76,3 +78,7 @@ Also:
   than the header.
 - Codes run out only when a site needs one above `S999999999`. Gaps below the highest aren't filled.
 - `--register` given twice exits with 2, since one register's codes would be lost.
+- The routine's copies are the files named `register-YYYYMMDD-HHMMSS.csv`. An empty one has no codes.
+- The routine never replaces a copy. If the clock isn't past the newest one's time, the new copy's
+  number is one higher than that, even if it's then no real time.
+- The routine refuses if the register is saved while it runs, so that those edits aren't lost.

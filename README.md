@@ -107,21 +107,35 @@ Once for the whole project, make a register with no codes. This refuses to repla
 
 Each day, after adding the new squares, run [daily.sh](daily.sh) in the folder that has
 `project.json`, `squares.csv` and `register.csv`. It uses the `out/designate` that's beside it, so
-from another folder, give the script's path. It replaces the register only if the new one was
-printed in full, keeps a dated copy of the old one, and writes `report.txt`.
+from another folder, give the script's path. It updates the register, keeps a copy of the new one,
+such as `register-20270108-183000.csv`, and writes `report.txt`.
 
 ```sh
 sh daily.sh
 ```
 
+- **Keep the dated copies in the folder, under their own names, and don't edit them.** They're the
+  record of the codes that were issued, and after a run the newest has them all. If they're lost
+  too, the routine can't tell that a code is missing, and may give it to other ground. Then rebuild
+  the register from your bags and forms before you run it. So back up the whole folder.
 - **Never print straight to the register.** With `> register.csv`, the shell empties it before it's
-  read. The empty file is refused, and you'd have to restore it from a copy.
+  read.
 - Keep one register, and use a code only once it's in there. Two copies that are updated apart can
   give one code to different sites.
-- Edit only the names. Don't move a datum or delete a row, even one that's no longer a site: its code
-  could then go to other ground.
+- Edit only the names, and close the spreadsheet before a run. Don't move a datum or delete a row,
+  even one that's no longer a site.
 - Names are printed exactly, so a spreadsheet may take one for a number, a date or a formula. Import
   that column as text, and save as CSV in UTF-8.
+
+### If the routine refuses
+It exits with 1, says why, and leaves the register, its copies and the report as they were.
+
+- **The register lacks a code, or has moved its datum.** The message gives each code, its datum, and
+  a file that has it. Copy the newest dated copy over `register.csv`, and run the routine again.
+  That loses names that were typed since, so to keep those, put just the listed rows right instead.
+  If the copies disagree with each other, go by your bags, and move the wrong ones to another folder.
+- **The register or a copy can't be read.** Mend the line that's named, or restore the register as
+  above. Move a damaged copy to another folder only once you're sure that the register has its codes.
 
 ### Its columns
 | Column | Meaning |

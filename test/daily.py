@@ -1,6 +1,20 @@
 #!/usr/bin/env python3
 """Tries daily.sh on the slips that a crew could make."""
+import subprocess
+
 from survey_folder import A, B, Folder
+
+# Folders that were kept this way are still in use. Its copies are of the register before each run.
+OLDER_ROUTINE = """
+out/designate --sites --register register.csv project.json squares.csv > register.new &&
+  cp register.csv "register-$1.csv" &&
+  mv register.new register.csv &&
+  out/designate --register register.csv project.json squares.csv > report.txt
+"""
+
+
+def run_older_routine(folder, time):
+    subprocess.run(["sh", "-c", OLDER_ROUTINE, "sh", time], cwd=folder.path, check=True)
 
 
 def the_newest_copy_restores_every_code():
@@ -28,5 +42,31 @@ def saving_names_over_a_newer_register_is_refused():
     assert "S1,Cerro," in folder.register.read_text()
 
 
+def a_folder_from_the_older_routine_is_accepted():
+    folder = Folder(A)
+    run_older_routine(folder, "20260101-180000")
+    folder.register.write_bytes(b'\xef\xbb\xbfnorth, east,name,code\r\n0, 9,"Cerro, alto",S1 \r\n')
+    folder.walk(B)
+    run_older_routine(folder, "20260102-180000")
+
+    # It left these behind if it was stopped.
+    (folder.path / "register-20260103-180000.csv").touch()
+    (folder.path / "register.new").touch()
+    folder.walk((5, -5))
+    assert folder.succeeds() == {"S1": A, "S2": B, "S3": (5, -5)}
+
+
+def a_damaged_copy_is_refused_until_it_is_moved_away():
+    folder = Folder(A)
+    folder.succeeds()
+    [copy] = folder.copies()
+    copy.write_text("code,name,east,north\nS1,,9")
+    assert f"{copy.name} can't be read" in folder.refuses()
+    copy.rename(folder.path / "damaged.csv")
+    assert folder.succeeds() == {"S1": A}
+
+
 the_newest_copy_restores_every_code()
 saving_names_over_a_newer_register_is_refused()
+a_folder_from_the_older_routine_is_accepted()
+a_damaged_copy_is_refused_until_it_is_moved_away()

@@ -53,7 +53,7 @@ def season(seed):
     for day in range(10):
         # The clock often repeats a time, or goes back.
         clock = folder.tools / "date"
-        clock.write_text(f"#!/bin/sh\necho 2027010{rng.randint(1, 3)}-{rng.choice(['000008', '235959'])}\n")
+        clock.write_text(f"#!/bin/sh\necho 2027010{rng.randint(1, 3)}{rng.choice(['000008', '235959'])}\n")
         clock.chmod(0o755)
 
         folder.walk(*(unwalked.pop() for _ in range(rng.randint(0, 4))))
