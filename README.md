@@ -115,9 +115,10 @@ sh daily.sh
 ```
 
 - **Keep the dated copies in the folder, under their own names, and don't edit them.** They're the
-  record of the codes that were issued, and after a run the newest has them all. If they're lost
-  too, the routine can't tell that a code is missing, and may give it to other ground. Then rebuild
-  the register from your bags and forms before you run it. So back up the whole folder.
+  record of the codes that were issued, and after a run the newest has them all. If the register
+  and the copies that had a code are all lost, the routine knows of it only if `report.txt` shows
+  it, and may otherwise give it to other ground. Then rebuild the register from your bags and forms
+  before you run it. So back up the whole folder.
 - **Never print straight to the register.** With `> register.csv`, the shell empties it before it's
   read.
 - Keep one register, and use a code only once it's in there. Two copies that are updated apart can
@@ -131,9 +132,12 @@ sh daily.sh
 It exits with 1, says why, and leaves the register, its copies and the report as they were.
 
 - **The register lacks a code, or has moved its datum.** The message gives each code, its datum, and
-  a file that has it. Copy the newest dated copy over `register.csv`, and run the routine again.
+  a copy that has it. Copy the newest dated copy over `register.csv`, and run the routine again.
   That loses names that were typed since, so to keep those, put just the listed rows right instead.
   If the copies disagree with each other, go by your bags, and move the wrong ones to another folder.
+- **A code is only in `report.txt`.** The routine that this page used to give left its last run's
+  codes out of its copies. Add a row for each, with one of that site's squares in the report as its
+  datum.
 - **The register or a copy can't be read.** Mend the line that's named, or restore the register as
   above. Move a damaged copy to another folder only once you're sure that the register has its codes.
 

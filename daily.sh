@@ -50,11 +50,22 @@ for copy in register-$d$d$d$d$d$d$d$d-$d$d$d$d$d$d.csv; do
 done > "$work/issued"
 list_codes register.csv > "$work/kept"
 
+# That version's last codes are in no copy, but its report shows which sites they went to.
+report=report.txt
+[ -f "$report" ] || report=/dev/null
+
 lost=$(awk '
   FILENAME ~ /kept$/ { datum[$1] = $2; next }
-  datum[$1] != $2 { found_in[$1 " at " $2] = $3 }
+  FILENAME ~ /issued$/ { copied[$1]; if (datum[$1] != $2) found_in[$1 " at " $2] = $3; next }
+  /^Cluster [0-9]+ \(S[0-9]+\): site$/ {
+    code = $3
+    gsub(/[():]/, "", code)
+    getline squares
+    if (code in copied) next
+    if (datum[code] == "" || !index(squares, datum[code])) found_in[code] = FILENAME
+  }
   END { for (code in found_in) print "  " code ", which is in " found_in[code] }
-' "$work/kept" "$work/issued")
+' "$work/kept" "$work/issued" "$report")
 [ -z "$lost" ] || refuse "register.csv lacks these codes, or has moved their datums:
 $(echo "$lost" | sort -k 1.4n)
 $advice"

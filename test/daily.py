@@ -2,7 +2,7 @@
 """Tries daily.sh on the slips that a crew could make."""
 import subprocess
 
-from survey_folder import A, B, Folder
+from survey_folder import NO_CODES, A, B, Folder
 
 # Folders that were kept this way are still in use. Its copies are of the register before each run.
 OLDER_ROUTINE = """
@@ -56,6 +56,18 @@ def a_folder_from_the_older_routine_is_accepted():
     assert folder.succeeds() == {"S1": A, "S2": B, "S3": (5, -5)}
 
 
+def the_older_routines_last_codes_are_known_from_its_report():
+    folder = Folder(A)
+    run_older_routine(folder, "20260101-180000")
+    folder.walk(B)
+    folder.restore()
+    assert "S1, which is in report.txt" in folder.refuses()
+    folder.register.write_text(NO_CODES + "S1,,0,0\n")
+    assert "S1, which is in report.txt" in folder.refuses()
+    folder.register.write_text(NO_CODES + "S1,,9,0\n")
+    assert folder.succeeds() == {"S1": A, "S2": B}
+
+
 def a_damaged_copy_is_refused_until_it_is_moved_away():
     folder = Folder(A)
     folder.succeeds()
@@ -69,4 +81,5 @@ def a_damaged_copy_is_refused_until_it_is_moved_away():
 the_newest_copy_restores_every_code()
 saving_names_over_a_newer_register_is_refused()
 a_folder_from_the_older_routine_is_accepted()
+the_older_routines_last_codes_are_known_from_its_report()
 a_damaged_copy_is_refused_until_it_is_moved_away()
