@@ -78,8 +78,18 @@ def a_damaged_copy_is_refused_until_it_is_moved_away():
     assert folder.succeeds() == {"S1": A}
 
 
+def a_link_to_a_master_register_is_refused():
+    master = Folder().register
+    for folder in Folder(A), Folder(A, B):
+        folder.register.unlink()
+        folder.register.symlink_to(master)
+        assert "Keep one register in one folder" in folder.refuses()
+    assert master.read_text() == NO_CODES
+
+
 the_newest_copy_restores_every_code()
 saving_names_over_a_newer_register_is_refused()
 a_folder_from_the_older_routine_is_accepted()
 the_older_routines_last_codes_are_known_from_its_report()
 a_damaged_copy_is_refused_until_it_is_moved_away()
+a_link_to_a_master_register_is_refused()
