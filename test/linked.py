@@ -1,0 +1,62 @@
+#!/usr/bin/env python3
+"""Tries each way for two folders to share a register. No code may go to two sites."""
+import itertools
+import os
+
+from survey_folder import A, B, Folder
+
+
+def by_a_relative_link(target, name):
+    name.symlink_to(os.path.relpath(target, name.parent))
+
+
+def by_way_of(first, second):
+    def link(target, name):
+        between = name.with_name("between.csv")
+        first(target, between)
+        second(between, name)
+
+    return link
+
+
+def share(link, has_a_master, has_codes, order):
+    folders = [Folder(A), Folder(A, B)]
+    if has_codes:
+        folders[0].succeeds()
+
+    shared = folders[0].register
+    if has_a_master:
+        shared = shared.rename(folders[0].path / "master.csv")
+        link(shared, folders[0].register)
+    folders[1].register.unlink()
+    link(shared, folders[1].register)
+
+    for folder in folders[::order]:
+        if folder.register.is_symlink() or folder.register.stat().st_nlink > 1:
+            assert "Keep one register in one folder" in folder.refuses()
+        else:
+            assert folder.succeeds() == {"S1": A}
+        assert folders[0].register.samefile(folders[1].register), "the register has split in two"
+
+
+def a_link_to_nothing_is_refused_as_a_link():
+    folder = Folder(A)
+    folder.register.unlink()
+    folder.register.symlink_to("missing.csv")
+    assert "Keep one register in one folder" in folder.refuses()
+    assert folder.register.is_symlink()
+
+
+def a_link_to_the_whole_folder_is_still_one_folder():
+    folder = Folder(A)
+    shortcut = folder.path.with_name("shortcut")
+    shortcut.symlink_to(folder.path)
+    folder.path = shortcut
+    assert folder.succeeds() == {"S1": A}
+
+
+LINKS = [os.symlink, os.link, by_a_relative_link, by_way_of(os.symlink, os.symlink), by_way_of(os.link, os.symlink)]
+for case in itertools.product(LINKS, [True, False], [True, False], [1, -1]):
+    share(*case)
+a_link_to_nothing_is_refused_as_a_link()
+a_link_to_the_whole_folder_is_still_one_folder()
