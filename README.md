@@ -121,8 +121,8 @@ sh daily.sh
   before you run it. So back up the whole folder.
 - **Never print straight to the register.** With `> register.csv`, the shell empties it before it's
   read.
-- Keep one register, and use a code only once it's in there. Two copies that are updated apart can
-  give one code to different sites.
+- Keep one register in one folder, and use a code only once it's in there. Two folders that are
+  updated apart can give one code to different sites.
 - Edit only the names, and close the spreadsheet before a run. Don't move a datum or delete a row,
   even one that's no longer a site.
 - Names are printed exactly, so a spreadsheet may take one for a number, a date or a formula. Import
@@ -138,6 +138,8 @@ It exits with 1, says why, and leaves the register, its copies and the report as
 - **A code is only in `report.txt`.** The routine that this page used to give left its last run's
   codes out of its copies. Add a row for each, with one of that site's squares in the report as its
   datum.
+- **The register is a symbolic link, or has another hard link.** Choose one folder, put the real
+  file there with all the dated copies, and remove its other names. Run the routine only there.
 - **The register or a copy can't be read.** Mend the line that's named, or restore the register as
   above. Move a damaged copy to another folder only once you're sure that the register has its codes.
 

@@ -12,6 +12,12 @@ refuse() {
   exit 1
 }
 
+# The register is replaced by a new file, which its other names wouldn't follow.
+links=$(find register.csv -type l -o -links +1)
+[ -z "$links" ] ||
+  refuse "register.csv is a symbolic link, or has another hard link. Keep one register in one folder.
+$advice"
+
 # All the work is done here, so the files can't change between being checked and being used.
 work=$(mktemp -d register.XXXXXX)
 trap 'rm -rf "$work"' EXIT
