@@ -2,7 +2,7 @@
 """Tries daily.sh on the slips that a crew could make."""
 import subprocess
 
-from survey_folder import NO_CODES, A, B, Folder
+from survey_folder import NO_CODES, A, B, Folder, datums_in
 
 # Folders that were kept this way are still in use. Its copies are of the register before each run.
 OLDER_ROUTINE = """
@@ -87,9 +87,26 @@ def a_link_to_a_master_register_is_refused():
     assert master.read_text() == NO_CODES
 
 
+def a_second_run_is_refused_while_the_first_is_under_way():
+    folder = Folder(A)
+    with open(folder.sheet, "a") as sheet:
+        sheet.writelines(f"{east},{north},90,0,0,0,0,0,1\n" for east in range(500) for north in range(10, 510))
+
+    with folder.held_run() as first:
+        while not first.next.startswith("mv"):
+            first.step()
+        folder.walk(B)
+        assert "Another run is under way" in folder.refuses()
+        assert first.finish() == 0
+
+    assert datums_in(folder.register) == {"S1": A}
+    assert folder.succeeds() == {"S1": A, "S2": B}
+
+
 the_newest_copy_restores_every_code()
 saving_names_over_a_newer_register_is_refused()
 a_folder_from_the_older_routine_is_accepted()
 the_older_routines_last_codes_are_known_from_its_report()
 a_damaged_copy_is_refused_until_it_is_moved_away()
 a_link_to_a_master_register_is_refused()
+a_second_run_is_refused_while_the_first_is_under_way()

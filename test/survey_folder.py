@@ -1,8 +1,10 @@
 """A survey's folder, in which the other scripts run daily.sh with the built program, $PROGRAM."""
+import contextlib
 import csv
 import os
 import pathlib
 import shutil
+import signal
 import subprocess
 import tempfile
 
@@ -73,3 +75,64 @@ class Folder:
         assert result.returncode == 1, result
         assert self.state() == before
         return result.stderr
+
+    @contextlib.contextmanager
+    def held_run(self):
+        """Starts a run that goes on only as it's told to, and kills it if it's left unfinished."""
+        run = HeldRun(self)
+        try:
+            yield run
+        finally:
+            run.kill()
+
+
+class HeldRun:
+    """A run that waits before each command that it starts. Other runs in the folder don't wait."""
+
+    TOOLS = "awk cat cmp cp date find mkdir mktemp mv rm rmdir sort tr".split()
+
+    def __init__(self, folder):
+        program = folder.path / "out" / "designate"
+        wrapped = {folder.tools / name: shutil.which(name) for name in self.TOOLS}
+        for wrapper, real in {**wrapped, program: os.environ["PROGRAM"]}.items():
+            wrapper.unlink(missing_ok=True)
+            wrapper.write_text(
+                '#!/bin/sh\n'
+                '[ -z "${ASK-}" ] || { echo "${0##*/} $*" > "$ASK"; read -r _ < "$ANSWER"; }\n'
+                f'exec "{real}" "$@"\n'
+            )
+            wrapper.chmod(0o755)
+
+        asked, ask = os.pipe()
+        answer, answered = os.pipe()
+        self.process = subprocess.Popen(
+            ["sh", "daily.sh"],
+            cwd=folder.path,
+            env={**folder.environment, "ASK": f"/dev/fd/{ask}", "ANSWER": f"/dev/fd/{answer}"},
+            pass_fds=[ask, answer],
+            stderr=subprocess.DEVNULL,
+            start_new_session=True,
+        )
+        os.close(ask)
+        os.close(answer)
+        self.asked, self.answered = open(asked), open(answered, "wb", buffering=0)
+
+        # The command that's waiting, which is blank once the run has ended.
+        self.next = self.asked.readline()
+
+    def step(self):
+        self.answered.write(b"\n")
+        self.next = self.asked.readline()
+
+    def finish(self):
+        """Returns the exit code."""
+        while self.next:
+            self.step()
+        return self.process.wait()
+
+    def kill(self):
+        if self.process.returncode is None:
+            os.killpg(self.process.pid, signal.SIGKILL)
+            self.process.wait()
+        self.asked.close()
+        self.answered.close()
