@@ -29,8 +29,8 @@ The owner has settled questions 1 to 11, whose answers are under "Other rules".
    unchanged.
 14. A halo never changes a site's own squares, figures, periods, warning or code.
 15. Without `--halos`, halos change no answer.
-16. Once the daily routine has issued a code, no later run gives it to other ground, so long as the
-   copies are kept.
+16. Once the daily routine has issued a code, no later or overlapping run gives it to other ground,
+   so long as the copies are kept.
 
 ## Other rules
 Settled by the owner, and numbered as the questions were:

@@ -138,6 +138,10 @@ It exits with 1, says why, and leaves the register, its copies and the report as
 - **A code is only in `report.txt`.** The routine that this page used to give left its last run's
   codes out of its copies. Add a row for each, with one of that site's squares in the report as its
   datum.
+- **Another run is under way.** Wait for it to end. A run holds the folder `register.lock`, which is
+  left behind if it's killed. Once you're sure that none is running, remove that with
+  `rm -r register.lock`, and run the routine again. If it then says that the register lacks a code,
+  the killed run had just saved its copy, so restore that as above.
 - **The register is a symbolic link, or has another hard link.** Choose one folder, put the real
   file there with all the dated copies, and remove its other names. Run the routine only there.
 - **The register or a copy can't be read.** Mend the line that's named, or restore the register as

@@ -12,16 +12,23 @@ refuse() {
   exit 1
 }
 
+# Only one run can make the lock. Its work is inside, so if someone takes it for dead and removes
+# the lock, it has nothing left to put in place.
+mkdir register.lock || refuse "Another run is under way in this folder, or one was killed.
+Wait for it. If you're sure that none is running: rm -r register.lock
+$advice"
+work=register.lock/$$
+trap 'rm -rf "$work"; rmdir register.lock' EXIT
+trap 'exit 1' HUP INT TERM
+mkdir "$work"
+
 # The register is replaced by a new file, which its other names wouldn't follow.
 links=$(find register.csv -type l -o -links +1)
 [ -z "$links" ] ||
   refuse "register.csv is a symbolic link, or has another hard link. Keep one register in one folder.
 $advice"
 
-# All the work is done here, so the files can't change between being checked and being used.
-work=$(mktemp -d register.XXXXXX)
-trap 'rm -rf "$work"' EXIT
-trap 'exit 1' HUP INT TERM
+# The run works on its own copies of the files, so they can't change once they've been checked.
 cp project.json squares.csv register.csv "$work"
 
 designate() (cd "$work" && "$program" "$@")

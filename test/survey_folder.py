@@ -89,7 +89,7 @@ class Folder:
 class HeldRun:
     """A run that waits before each command that it starts. Other runs in the folder don't wait."""
 
-    TOOLS = "awk cat cmp cp date find mkdir mktemp mv rm rmdir sort tr".split()
+    TOOLS = "awk cat cmp cp date find mkdir mv rm rmdir sort tr".split()
 
     def __init__(self, folder):
         program = folder.path / "out" / "designate"
@@ -98,7 +98,7 @@ class HeldRun:
             wrapper.unlink(missing_ok=True)
             wrapper.write_text(
                 '#!/bin/sh\n'
-                '[ -z "${ASK-}" ] || { echo "${0##*/} $*" > "$ASK"; read -r _ < "$ANSWER"; }\n'
+                '[ -z "${ASK-}" ] || { echo "${0##*/}" > "$ASK"; read -r _ < "$ANSWER"; }\n'
                 f'exec "{real}" "$@"\n'
             )
             wrapper.chmod(0o755)
@@ -117,7 +117,7 @@ class HeldRun:
         os.close(answer)
         self.asked, self.answered = open(asked), open(answered, "wb", buffering=0)
 
-        # The command that's waiting, which is blank once the run has ended.
+        # The name of the command that's waiting, which is blank once the run has ended.
         self.next = self.asked.readline()
 
     def step(self):
