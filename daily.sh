@@ -2,7 +2,7 @@
 # The daily routine in README.md. It works on the files in the current folder, with the
 # out/designate that's beside this script.
 set -eu
-export LC_ALL=C
+export LC_ALL=C CDPATH=
 program=$(cd "$(dirname "$0")" && pwd)/out/designate
 
 advice='Nothing was changed. See "If the routine refuses" in README.md.'

@@ -103,6 +103,12 @@ def a_second_run_is_refused_while_the_first_is_under_way():
     assert folder.succeeds() == {"S1": A, "S2": B}
 
 
+def a_users_cdpath_does_not_get_into_the_register():
+    folder = Folder(A)
+    folder.environment["CDPATH"] = str(folder.path)
+    assert folder.succeeds() == {"S1": A}
+
+
 the_newest_copy_restores_every_code()
 saving_names_over_a_newer_register_is_refused()
 a_folder_from_the_older_routine_is_accepted()
@@ -110,3 +116,4 @@ the_older_routines_last_codes_are_known_from_its_report()
 a_damaged_copy_is_refused_until_it_is_moved_away()
 a_link_to_a_master_register_is_refused()
 a_second_run_is_refused_while_the_first_is_under_way()
+a_users_cdpath_does_not_get_into_the_register()
