@@ -527,6 +527,7 @@ test "--halos ends each site's section with its halo" with scenarios {
       Obscured   (3,0)
       Halo       (1,2) (2,2)
       In halo    6 (Chimú 1, plain 5)
+      Halo gaps  unwalked (3,1) (0,3) (1,3) (2,3) (3,3)
 
     Cluster 2: site
       Squares    (5,1)
@@ -540,6 +541,7 @@ test "--halos ends each site's section with its halo" with scenarios {
       Unwalked   (4,1)
       Halo       (6,2)
       In halo    1 (Gallinazo 1)
+      Halo gaps  unwalked (7,1) (7,2) (5,3) (6,3) (7,3)
 
     Sites 1 and 2 could be joined by as few as 2 squares
       Unwalked   (3,1) (4,1)
@@ -736,6 +738,158 @@ test "with --halos, a cluster that touches two sites keeps its section and its n
       Density    125 adjusted sherds per hectare (thin)
       Walls      0
       Sherds     5 (plain 5)
+
+    """
+  with_example(() => {
+    write_file("squares.csv", squares)
+    expect run_command("--halos project.json squares.csv") == CommandResult { stdout }
+  })
+}
+
+// A sheet with these rows, and with these other squares walked and empty.
+fn sheet_of(rows: [Str], empty: Str) -> Text {
+  "{header}\n{rows.join("\n")}\n{empty.words().map(square => "{square},90,0,0,0,0,0,0\n").join("")}"
+}
+
+test "--halos lists the unwalked ground that a halo runs into" with scenarios {
+  squares = sheet_of(
+    ["0,0,90,2,0,0,0,0,0", "1,0,90,0,0,0,0,3,0"],
+    empty: "-1,-1 0,-1 1,-1 -1,0 -1,1 0,1 1,1",
+  )
+  stdout = """
+    9 squares walked, with 3 sherds and 2 walls
+    1 site, 0 scatters and 1 cluster of isolated finds
+
+    Cluster 1: site
+      Squares    (0,0)
+      Area       400 m²
+      Density    0 adjusted sherds per hectare (core)
+      Walls      2
+      Sherds     0
+      Halo       (1,0)
+      In halo    3 (Inca 3)
+      Halo gaps  unwalked (2,-1) (2,0) (2,1)
+
+    """
+  with_example(() => {
+    write_file("squares.csv", squares)
+    expect run_command("--halos project.json squares.csv") == CommandResult { stdout }
+  })
+}
+
+test "a halo's gaps include its own obscured squares" with scenarios {
+  squares = sheet_of(
+    ["0,0,90,2,0,0,0,0,0", "1,0,90,0,0,0,0,0,2", "2,0,15,0,0,0,0,0,1", "3,1,0,0,0,0,0,0,0"],
+    empty: "-1,-1 0,-1 1,-1 2,-1 3,-1 -1,0 3,0 -1,1 0,1 1,1 2,1",
+  )
+  stdout = """
+    15 squares walked, with 3 sherds and 2 walls
+    1 site, 0 scatters and 1 cluster of isolated finds
+
+    Cluster 1: site
+      Squares    (0,0)
+      Area       400 m²
+      Density    0 adjusted sherds per hectare (core)
+      Walls      2
+      Sherds     0
+      Halo       (1,0) (2,0)
+      In halo    3 (plain 3)
+      Halo gaps  obscured (2,0) (3,1)
+
+    """
+  with_example(() => {
+    write_file("squares.csv", squares)
+    expect run_command("--halos project.json squares.csv") == CommandResult { stdout }
+  })
+}
+
+test "a halo's gaps come from all its clusters, even if the site lists them too" with scenarios {
+  squares = sheet_of(
+    ["2,-1,10,0,0,0,0,0,0", "-1,0,90,0,0,0,0,0,1", "0,0,90,2,0,0,0,0,0", "1,0,90,0,0,0,0,0,6"],
+    empty: "-2,-1 -1,-1 0,-1 1,-1 2,0 -2,1 -1,1 1,1 2,1",
+  )
+  stdout = """
+    13 squares walked, with 7 sherds and 2 walls
+    1 site, 1 scatter and 1 cluster of isolated finds
+
+    Cluster 1: site
+      Squares    (0,0)
+      Area       400 m²
+      Density    0 adjusted sherds per hectare (core)
+      Walls      2
+      Sherds     0
+      Unwalked   (0,1)
+      Halo       (-1,0) (1,0)
+      In halo    7 (plain 7)
+      Halo gaps  unwalked (-2,0) (0,1); obscured (2,-1)
+
+    """
+  with_example(() => {
+    write_file("squares.csv", squares)
+    expect run_command("--halos project.json squares.csv") == CommandResult { stdout }
+  })
+}
+
+test "a halo's gaps go by the project's neighbors, with a register too" with scenarios {
+  squares = sheet_of(
+    ["0,0,90,2,0,0,0,0,0", "1,0,90,0,0,0,0,0,1", "2,0,90,0,0,0,0,0,2"],
+    empty: "0,-1 1,-1 2,-1 -1,0 -1,1 0,1 1,1",
+  )
+  stdout = """
+    10 squares walked, with 3 sherds and 2 walls
+    1 site, 0 scatters and 1 cluster of isolated finds
+
+    Cluster 1 (S7): site
+      Squares    (0,0)
+      Area       400 m²
+      Density    0 adjusted sherds per hectare (core)
+      Walls      2
+      Sherds     0
+      Halo       (1,0) (2,0)
+      In halo    3 (plain 3)
+      Halo gaps  unwalked (3,0) (2,1)
+
+    """
+  with_example(() => {
+    write_file("project.json", project_file.replace("edges_and_corners", "edges"))
+    write_file("squares.csv", squares)
+    expect run_with("code,name,east,north\nS7,Cerro,0,0\n", "--halos") == CommandResult { stdout }
+  })
+}
+
+test "a halo with no gaps has no row for them, and doesn't take a shared cluster's" with scenarios {
+  squares = sheet_of(
+    ["-1,0,90,0,0,0,0,0,1", "0,0,90,2,0,0,0,0,0", "1,0,90,0,0,0,0,0,8", "2,0,90,2,0,0,0,0,0"],
+    empty: "-2,-1 -1,-1 0,-1 1,-1 2,-1 3,-1 -2,0 3,0 -2,1 -1,1 0,1 1,1 3,1",
+  )
+  stdout = """
+    17 squares walked, with 9 sherds and 4 walls
+    2 sites, 1 scatter and 1 cluster of isolated finds
+
+    Cluster 1: site
+      Squares    (0,0)
+      Area       400 m²
+      Density    0 adjusted sherds per hectare (core)
+      Walls      2
+      Sherds     0
+      Halo       (-1,0)
+      In halo    1 (plain 1)
+
+    Cluster 2: site
+      Squares    (2,0)
+      Area       400 m²
+      Density    0 adjusted sherds per hectare (core)
+      Walls      2
+      Sherds     0
+      Unwalked   (2,1)
+
+    Cluster 4: scatter
+      Squares    (1,0)
+      Area       400 m²
+      Density    222 adjusted sherds per hectare (thin)
+      Walls      0
+      Sherds     8 (plain 8)
+      Unwalked   (2,1)
 
     """
   with_example(() => {
