@@ -190,3 +190,31 @@ test "halos hide no site, and no unknown ground beside one" (seed: u64) {
     })
   }
 }
+
+// The squares that a section calls "Unwalked" or "Obscured", in their own row or among its halo's.
+fn Section.unknown_ground(self, kind: Str) -> List<Square> {
+  gaps = @values("Halo gaps").flat_map(row => row.split(';').map(part => Text(part.trim())))
+  listed = gaps.filter_map(part => part.strip_prefix(kind.lower_ascii())).join(" ")
+  @squares(kind) + numbers_in(listed).chunks(2).map(pair => at(pair[0], pair[1]))
+}
+
+test "with halos, a section has all the unknown ground of the sections that it stands for" (
+  seed: u64,
+) {
+  survey = some_survey(seed)
+  found = designate(survey)
+  plain = read_sections(render(found, survey))
+  sections = read_sections(render(found, survey, with_halos: true))
+  for kind in ["Unwalked", "Obscured"] {
+    expect Set.of(sections.flat_map(shown => shown.unknown_ground(kind)))
+      == Set.of(plain.flat_map(shown => shown.squares(kind)))
+
+    for shown in sections {
+      halo = shown.squares("Halo")
+      members = plain.filter(other => other.squares("Squares").any(square => halo.has(square)))
+      gaps = Set.of(members.flat_map(member => member.squares(kind))).keys()
+      expect shown.unknown_ground(kind)
+        == shown.squares(kind) + gaps.sorted_by(square => (square.north, square.east))
+    }
+  }
+}
