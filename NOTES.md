@@ -1,11 +1,7 @@
 # Notes
 
 ## Open questions about the spec
-The owner has settled questions 1 to 11, whose answers are under "Other rules".
-
-12. **Whose halo is a thin cluster that touches two or more sites?** As a halo was defined, it's in
-   each one's, but then `--halos` would report its sherds more than once, against rule 2 below. Nothing
-   in the survey says which site it belongs to. So it's in no halo, and keeps its own section.
+None. The owner has settled questions 1 to 12, whose answers are under "Other rules".
 
 ## Rules that must always hold
 1. No square is in two clusters, and every square with finds is in one.
@@ -31,6 +27,7 @@ The owner has settled questions 1 to 11, whose answers are under "Other rules".
 15. Without `--halos`, halos change no answer.
 16. Once the daily routine has issued a code, no later or overlapping run gives it to other ground,
    so long as the copies are kept.
+17. `--halos` hides no unwalked or obscured square that the plain report lists.
 
 ## Other rules
 Settled by the owner, and numbered as the questions were:
@@ -58,6 +55,7 @@ Settled by the owner, and numbered as the questions were:
 10. A note with fewer than four commas is still refused if its last line is a whole row of the
    sheet, which can happen when `notes` is the second, third or fourth column.
 11. The register spells a period as the text report does, with � for each control character.
+12. A thin cluster that touches several sites is in no halo, and keeps its own section.
 
 Also:
 - With a `min_visibility` of 0, no square is doubtful.

@@ -72,19 +72,23 @@ isolated finds. A cluster touches a site if one of its squares is a neighbor of 
 the project's `neighbors`. The whole cluster counts, however far it trails away.
 
 With `--halos`, a cluster in a halo has no section of its own in the text report. Instead, the site's
-section ends with the halo's squares, in the grid's order, and their raw sherds:
+section ends with the halo's squares, in the grid's order, their raw sherds, and its gaps:
 
       Halo       (1,2) (2,2)
       In halo    6 (Chimú 1, plain 5)
+      Halo gaps  unwalked (3,1) (0,3) (1,3); obscured (2,3)
 
-A site with no halo has neither row. The rest of the report is the same, so the opening lines still
-count every cluster, and cluster numbers may skip. The option works with `--register`, and exits
-with 2 if it's used with `--json` or `--sites`.
+The *gaps* are the unwalked and obscured squares that the halo's clusters list in the plain report,
+even if the site lists them too. Each comes once, in the grid's order within its kind. A kind with no
+squares is left out, and so is the row if there are none.
+
+A site with no halo has none of these rows. The rest of the report is the same, so the opening lines
+still count every cluster, and cluster numbers may skip. The option works with `--register`, and
+exits with 2 if it's used with `--json` or `--sites`.
 
 - **A thin cluster that touches two or more sites is in no halo,** and keeps its own section, so that
   its sherds are reported only once. Look for those sections when you fill in the sites' forms.
-- To see a halo's periods, and the unwalked or obscured squares in and around it, leave the option
-  out. Those beside the site itself, or that could join sites, are listed either way.
+- To see a halo's periods, leave the option out.
 
 ## The site register
 Cluster numbers shift as you walk, so write a site's *code* on its bags and forms. Each code, from
@@ -236,6 +240,7 @@ Halos:
   sites have halos, and no halo is empty.
 - No cluster is in two halos, or twice in one.
 - A halo has just its clusters' squares, and the sums of their sherds for each style.
+- A halo's gaps are all the unwalked and obscured squares that its clusters list, and no others.
 
 The register:
 - A site's code is the lowest whose datum is among its squares. Only sites have codes.
@@ -261,8 +266,9 @@ The library:
 - Writing the text report, with its warnings and codes, and the names of the JSON's fields and cases.
 - Reading and writing the register's CSV, and so that a printed register is accepted back unchanged.
   A script follows the daily routine above, and another keeps a register of 62,500 sites.
-- That a report with `--halos` still shows every sherd and wall once, and only adds the two rows and
-  drops the halos' own sections. So it's only tested that a site's other rows and code are unchanged.
+- That a report with `--halos` still shows every sherd and wall once, and every unwalked and obscured
+  square of the plain report, and only adds the halos' rows and drops their own sections. So it's
+  only tested that a site's other rows and code are unchanged.
 - That the command prints the report for the files that it was given, and its exit codes. Scripts
   run it on a valley of 250,000 squares, and with every chain limit from 1 to 100.
 - That another project can use the library. A script adds it to a new one, runs the example above,

@@ -14,6 +14,8 @@ pub data Halo {
   squares: List<Square>,
   // Raw counts, with an item for each of the project's styles.
   pottery: List<Pottery>,
+  // The unwalked and obscured squares that its clusters list, each once, in the grid's order.
+  unresolved: List<Square>,
 }
 
 // The keys are the positions of the sites that have a halo.
@@ -28,6 +30,8 @@ pub fn find_halos(clusters: [Cluster], project: Project) -> Map<Size, Halo> {
   claim every _, halo in result {
     halo.members.size > 0 and sums_its_members(halo, clusters, project)
   }
+
+  claim every _, halo in result { has_its_members_gaps(halo, clusters) }
 
   // No cluster is counted twice, in one halo or in two.
   claim every _, halo in result { is_rising(halo.members) }
@@ -110,6 +114,7 @@ fn sites_beside(
 
 fn Halo.new(members: [Size], clusters: [Cluster], project: Project) -> Halo {
   claim result.members == members and sums_its_members(result, clusters, project)
+  claim has_its_members_gaps(result, clusters)
 
   squares = members.flat_map(at => clusters[at].squares.map(entry => entry.square))
   pottery = List.filled_by(project.styles.size, style => Pottery {
@@ -117,7 +122,14 @@ fn Halo.new(members: [Size], clusters: [Cluster], project: Project) -> Halo {
     sherds: members.sum(at => clusters[at].pottery[style].sherds),
   })
 
-  Halo { members, squares: squares.sorted_by(square => square.sort_key()), pottery }
+  unresolved = Set.of(members.flat_map(at => clusters[at].unresolved)).keys()
+
+  Halo {
+    members,
+    squares: squares.sorted_by(square => square.sort_key()),
+    pottery,
+    unresolved: unresolved.sorted_by(square => square.sort_key()),
+  }
 }
 
 pub spec fn is_beside_site(
@@ -194,4 +206,11 @@ pub spec fn sums_its_members(halo: Halo, clusters: [Cluster], project: Project) 
       lot.style == project.styles[style]
         and lot.sherds == halo.members.sum(at => clusters[at].pottery.get(style)?.sherds else 0)
     }
+}
+
+pub spec fn has_its_members_gaps(halo: Halo, clusters: [Cluster]) -> Bool {
+  every square: Square {
+    halo.unresolved.has(square)
+      == any at in halo.members { at < clusters.size and clusters[at].unresolved.has(square) }
+  }
 }

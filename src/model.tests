@@ -251,6 +251,8 @@ test "halos match the model" (seed: u64, neighbors: Neighbors) {
     expect halo.squares == squares
     expect halo.pottery.map(lot => Int(lot.sherds))
       == [ground.sum(each => each.fine), ground.sum(each => each.wide)]
+    expect halo.unresolved
+      == region.filter(square => sample.is_unknown(square) and sample.is_near(square, squares))
   }
 }
 

@@ -24,7 +24,7 @@ pub fn render(
     if in_a_halo.has(index) { continue }
 
     var rows = cluster_rows(cluster, survey)
-    if halos.get(index) is some(halo) { rows.extend(halo_rows(halo)) }
+    if halos.get(index) is some(halo) { rows.extend(halo_rows(halo, survey)) }
     sections.push(section("Cluster {cluster_label(index, codes)}: {cluster.class.label}", rows))
   }
 
@@ -63,8 +63,15 @@ fn cluster_rows(cluster: Cluster, survey: Survey) -> List<(Text, Text)> {
   rows + unresolved_rows(cluster.unresolved, survey)
 }
 
-fn halo_rows(halo: Halo) -> List<(Text, Text)> {
-  [("Halo", labels(halo.squares)), ("In halo", sherd_counts(halo.pottery))]
+fn halo_rows(halo: Halo, survey: Survey) -> List<(Text, Text)> {
+  var rows: List<(Text, Text)> = [
+    ("Halo", labels(halo.squares)),
+    ("In halo", sherd_counts(halo.pottery)),
+  ]
+  gaps = unresolved_rows(halo.unresolved, survey)
+    .map(((kind, listed)) => "{kind.lower_ascii()} {listed}")
+  if not gaps.is_empty() { rows.push(("Halo gaps", gaps.join("; "))) }
+  rows
 }
 
 fn sherd_counts(pottery: [Pottery]) -> Text {

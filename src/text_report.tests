@@ -157,7 +157,7 @@ test "with halos, each square with finds, each sherd and each wall is still show
   }
 }
 
-test "halos only add two rows to sites, and take away their own clusters' sections" (seed: u64) {
+test "halos only add their rows to sites, and take away their own clusters' sections" (seed: u64) {
   survey = some_survey(seed)
   found = designate(survey)
   register = Register {}.updated(found.clusters)
@@ -168,9 +168,15 @@ test "halos only add two rows to sites, and take away their own clusters' sectio
   var sections = read_sections(report)
   in_halos = sections.flat_map(shown => shown.squares("Halo"))
   for edit shown in sections {
-    if shown.title.ends_with(": site") and shown.rows is [.., ("Halo", _), ("In halo", _)] {
-      shown.rows.truncate(shown.rows.size - 2)
+    if not shown.title.ends_with(": site") { continue }
+
+    added = match shown.rows {
+      [.., ("Halo", _), ("In halo", _)] => 2
+      [.., ("Halo", _), ("In halo", _), ("Halo gaps", _)] => 3
+      else => 0
     }
+
+    shown.rows.truncate(shown.rows.size - added)
   }
 
   expect sections == read_sections(plain).filter(shown => {

@@ -81,6 +81,10 @@ def a_register_of_many_sites():
     assert designate(rows, "--sites", "--register", register) == printed
 
 
+def unwalked_in(report):
+    return set(" ".join(re.findall(r"^  (?:Unwalked|Halo gaps  unwalked) +(.*)", report, re.MULTILINE)).split())
+
+
 def halos_of(is_ruin):
     """The "In halo" rows for a valley in which each square has a ruin or one sherd."""
     rows = [
@@ -91,6 +95,7 @@ def halos_of(is_ruin):
     report = designate(rows, "--halos")
     counts = re.findall(r"^  (?:Sherds|In halo) +(\d+)", report, re.MULTILINE)
     assert sum(map(int, counts)) == sum(row[-1] for row in rows)
+    assert unwalked_in(report) == unwalked_in(designate(rows))
     return re.findall(r"^  In halo +(.*)", report, re.MULTILINE)
 
 
