@@ -509,6 +509,22 @@ test "a second register is refused, so that the first one's codes aren't lost" w
   })
 }
 
+test "--help describes each option" with scenarios {
+  stdout = """
+    usage: designate [options] PROJECT SQUARES
+    Decides which clusters of surface finds are sites.
+      PROJECT          the criteria, periods and styles, as JSON
+      SQUARES          the counts for each square, as CSV
+      --json           print JSON in place of text
+      --register FILE  read the sites' codes from this CSV file, which is never written
+      --sites          print the updated register in place of the report, or start one
+      --halos          show the thin clusters that touch just one site in that site's section
+      -h, --help
+
+    """
+  with_example(() => { expect run_command("--help") == CommandResult { stdout } })
+}
+
 test "--halos ends each site's section with its halo" with scenarios {
   stdout = """
     19 squares walked, with 51 sherds and 3 walls
