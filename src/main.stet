@@ -11,15 +11,12 @@ import ./sheet
 import ./survey { Survey }
 import ./text_report
 
-// Were only the last of two registers read, the other's codes could be issued again.
-type AtMostOne = List<cli.File> where it.size <= 1, "can be given only once"
-
 // Decides which clusters of surface finds are sites.
 data Options {
   project: cli.File,    // the criteria, periods and styles, as JSON
   squares: cli.File,    // the counts for each square, as CSV
   json: Bool,           // print JSON in place of text
-  register: AtMostOne,  // read the sites' codes from this CSV file, which is never written
+  register: cli.File?,  // read the sites' codes from this CSV file, which is never written
   sites: Bool,          // print the updated register in place of the report, or start one
   halos: Bool,          // show the thin clusters that touch just one site in that site's section
 }
@@ -55,7 +52,7 @@ fn load(options: Options) -> Survey {
 }
 
 fn load_register(options: Options) -> Register? {
-  file = try options.register.first()
+  file = try options.register
   text = read_text(file)
   register_sheet.read_register(text) catch e { fail invalid(file, e.text()) }
 }
@@ -66,7 +63,7 @@ fn run(options: Options) {
   found = designate(survey)
   report = if options.sites {
     register_sheet.render(found, survey, register else Register {}) catch e {
-      fail invalid(options.register.first() else options.squares, e.text())
+      fail invalid(options.register else options.squares, e.text())
     }
   } else if options.json {
     json_report.render(found, survey, register)
@@ -80,7 +77,8 @@ fn run(options: Options) {
 }
 
 fn main() -> u8 {
-  options = cli.read<Options>("designate") catch e { return cli.report(e) }
+  // Were only the last of two registers read, the other's codes could be issued again.
+  options = cli.read<Options>("designate", reject_repeats: true) catch e { return cli.report(e) }
   run(options) catch failure {
     return io.report(
       failure.trouble.exit_code,

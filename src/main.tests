@@ -505,7 +505,7 @@ test "a second register is refused, so that the first one's codes aren't lost" w
   with_example(() => {
     write_file("other.csv", "code,name,east,north\nS1,,9,9\n")
     result = run_with("code,name,east,north\n", "--sites --register other.csv")
-    expect result == refused(2, "--register: can be given only once (see --help)")
+    expect result == refused(2, "--register was given twice (see --help)")
   })
 }
 
