@@ -148,8 +148,9 @@ It exits with 1, says why, and leaves the register, its copies and the report as
   the killed run had just saved its copy, so restore that as above.
 - **The register is a symbolic link, or has another hard link.** Choose one folder, put the real
   file there with all the dated copies, and remove its other names. Run the routine only there.
-- **The register or a copy can't be read.** Mend the line that's named, or restore the register as
-  above. Move a damaged copy to another folder only once you're sure that the register has its codes.
+- **The register is missing, or it or a copy can't be read.** Mend the line that's named, or restore
+  the register as above. Move a damaged copy to another folder only once you're sure that the
+  register has its codes.
 
 ### Its columns
 | Column | Meaning |
@@ -265,7 +266,10 @@ The library:
 - Reading the project and the sheet, and so that no row is lost inside another's note.
 - Writing the text report, with its warnings and codes, and the names of the JSON's fields and cases.
 - Reading and writing the register's CSV, and so that a printed register is accepted back unchanged.
-  A script follows the daily routine above, and another keeps a register of 62,500 sites.
+  A script keeps a register of 62,500 sites.
+- The daily routine, and so that it never gives an issued code to other ground. Scripts run it
+  through generated seasons of restored and edited registers, with linked registers, and with a
+  second run or a kill before each of its commands. They don't try a power cut.
 - That a report with `--halos` still shows every sherd and wall once, and every unwalked and obscured
   square of the plain report, and only adds the halos' rows and drops their own sections. So it's
   only tested that a site's other rows and code are unchanged.

@@ -63,10 +63,11 @@ for copy in register-$d$d$d$d$d$d$d$d-$d$d$d$d$d$d.csv; do
 done > "$work/issued"
 list_codes register.csv > "$work/kept"
 
-# That version's last codes are in no copy, but its report shows which sites they went to.
 report=report.txt
 [ -f "$report" ] || report=/dev/null
 
+# The register has to have each copied code, at the same datum. A code that's only in the report,
+# as the older routine's last ones are, needs a datum among the squares on the report's next line.
 lost=$(awk '
   FILENAME ~ /kept$/ { datum[$1] = $2; next }
   FILENAME ~ /issued$/ { copied[$1]; if (datum[$1] != $2) found_in[$1 " at " $2] = $3; next }
