@@ -5,40 +5,89 @@ const project_file: [u8] = embed "../example/project.json"
 const squares_file: [u8] = embed "../example/squares.csv"
 const report_file: [u8] = embed "../example/report.txt"
 
+const example_project: Text = project_file.utf8_lossy()
+const example_squares: Text = squares_file.utf8_lossy()
+const example_report: Text = report_file.utf8_lossy()
+
+// The example's project, but squares that share only a corner aren't neighbors.
+const edges_project: Text = example_project.replace("edges_and_corners", "edges")
+
+const sheet_header = "east,north,visibility,walls,Gallinazo,Wari,Chimú,Inca,plain"
+
+// A sheet with these rows, in which the other squares of `empty` were walked and had no finds. Each
+// word of `empty` is a square, such as `-1,2`, or a block of them, such as `0..=7,0..=4`.
+fn sheet_of(rows: [Text], empty: Str = "") -> Text {
+  var lines: List<Text> = [sheet_header]
+  lines.extend(rows)
+  for block in empty.words() {
+    (easts, some(norths)) = block.cut(',') else panic("a square has two coordinates")
+    for north in coordinates(norths) {
+      for east in coordinates(easts) {
+        if rows.any(row => row.starts_with("{east},{north},")) { continue }
+        lines.push("{east},{north},90,0,0,0,0,0,0")
+      }
+    }
+  }
+
+  lines.join("\n") + "\n"
+}
+
+fn coordinates(span: Str) -> List<Int> {
+  ends = span.split_text("..=").map(end => end.to_int() else panic("a coordinate is a number"))
+  List.filled_by(ends[ends.size - 1] - ends[0] + 1, step => ends[0] + step)
+}
+
+// Runs the command on the example, or on the files that are given in its place. If there's a
+// register, it's passed with --register, and has to be left as it was.
+fn run_designate(
+  options: Str = "",
+  project: Str = example_project,
+  squares: Str = example_squares,
+  register: Str? = none,
+) -> CommandResult {
+  var outcome = CommandResult {}
+  with_example(() => {
+    write_file("project.json", project)
+    write_file("squares.csv", squares)
+    if register is some(text) { write_file("register.csv", text) }
+
+    register_option = if register is none { "" } else { "--register register.csv" }
+    outcome = run_command("{options} {register_option} project.json squares.csv")
+    expect read_file("register.csv") == register
+  })
+
+  outcome
+}
+
+// A machine that has the example's files, for a test that writes its own command line.
 fn with_example(scene: fn()) {
   scenarios.run(main, autostart: false, () => {
-    write_file("project.json", project_file)
-    write_file("squares.csv", squares_file)
+    write_file("project.json", example_project)
+    write_file("squares.csv", example_squares)
     scene()
   })
 }
+
+fn printed(stdout: Str) -> CommandResult { CommandResult { stdout } }
 
 fn refused(exit_code: u8, message: Str) -> CommandResult {
   CommandResult { exit_code, stderr: "designate: {message}\n" }
 }
 
-test "reports on the example" with scenarios {
-  with_example(() => {
-    expect run_command("project.json squares.csv")
-      == CommandResult { stdout: report_file.utf8_lossy() }
-  })
-}
+test "reports on the example" with scenarios { expect run_designate() == printed(example_report) }
 
 test "a sheet with no rows has no clusters" with scenarios {
-  with_example(() => {
-    write_file("squares.csv", squares_file.cut('\n').0)
-    expect run_command("project.json squares.csv").stdout
-      == "0 squares walked, with 0 sherds and 0 walls\n0 sites, 0 scatters and 0 clusters of isolated finds\n"
-  })
+  expect run_designate(squares: example_squares.cut('\n').0).stdout
+    == "0 squares walked, with 0 sherds and 0 walls\n0 sites, 0 scatters and 0 clusters of isolated finds\n"
 }
 
 test "a mistake names its file and place, and no report is printed" with scenarios {
   with_example(() => {
-    write_file("bad.csv", squares_file.replace("6,2,100", "6,1,100"))
+    write_file("bad.csv", example_squares.replace("6,2,100", "6,1,100"))
     expect run_command("project.json bad.csv")
       == refused(1, "bad.csv: line 22: this square is listed twice")
 
-    write_file("bad.json", project_file.replace(`"from": 600`, `"from": 500`))
+    write_file("bad.json", example_project.replace(`"from": 600`, `"from": 500`))
     expect run_command("bad.json squares.csv")
       == refused(1, `bad.json: "periods": periods can't overlap`)
 
@@ -48,11 +97,8 @@ test "a mistake names its file and place, and no report is printed" with scenari
 }
 
 test "a period's name can't forge a line of the report" with scenarios {
-  with_example(() => {
-    write_file("project.json", project_file.replace("Late Horizon", `Late\n  Confirmed  Horizon`))
-    report = run_command("project.json squares.csv").stdout
-    expect report.lines().size == report_file.utf8_lossy().lines().size
-  })
+  project = example_project.replace("Late Horizon", `Late\n  Confirmed  Horizon`)
+  expect run_designate(project: project).stdout.lines().size == example_report.lines().size
 }
 
 test "a reader that goes away ends the tool with 141" with scenarios {
@@ -64,73 +110,50 @@ test "a reader that goes away ends the tool with 141" with scenarios {
 }
 
 test "--json prints the whole designation, whatever the order of the rows" with scenarios {
-  survey = sheet.read_survey(squares_file.utf8_lossy(), Project.from_json(project_file))
-  sheet_text = squares_file.utf8_lossy()
-  lines = sheet_text.lines()
-  with_example(() => {
-    write_file("reversed.csv", ([lines[0]] + lines[1..].reversed()).join("\n"))
-    expect run_command("--json project.json reversed.csv")
-      == CommandResult { stdout: json_report.render(designate(survey), survey) }
-  })
+  survey = sheet.read_survey(example_squares, Project.from_json(example_project))
+  lines = example_squares.lines()
+  reversed = ([lines[0]] + lines[1..].reversed()).join("\n")
+  expect run_designate("--json", squares: reversed)
+    == printed(json_report.render(designate(survey), survey))
 }
 
 test "--json prints JSON" with scenarios {
-  with_example(() => {
-    report = run_command("--json project.json squares.csv").stdout
-    expect report.contains(`"walls":0,"total_sherds":32,"sherds":{"Wari":5,"Chimú":8,"plain":19}`)
-  })
+  report = run_designate("--json").stdout
+  expect report.contains(`"walls":0,"total_sherds":32,"sherds":{"Wari":5,"Chimú":8,"plain":19}`)
 }
-
-const header = "east,north,visibility,walls,Gallinazo,Wari,Chimú,Inca,plain"
 
 const stray_quote = "squares.csv: line 2: a quotation mark may have taken in other rows. "
   + "Remove any stray one. If this is a real note, put it on one line, or use semicolons for its commas"
 
 test "ditto marks don't hide a row that has dashes for counts" with scenarios {
-  with_example(() => {
-    write_file("squares.csv", "{header},notes\n1,0,90,0,0,0,0,0,0,\"\n2,0,90,3,-,9,-,-,40,\"\n")
-    expect run_command("project.json squares.csv") == refused(1, stray_quote)
-  })
+  squares = "{sheet_header},notes\n1,0,90,0,0,0,0,0,0,\"\n2,0,90,3,-,9,-,-,40,\"\n"
+  expect run_designate(squares: squares) == refused(1, stray_quote)
 }
 
 test "a note of two lines may have three commas, but not four" with scenarios {
-  start = "{header},notes\n0,0,90,0,0,0,0,0,1,\"rim, base, lug\nshell, bone"
-  with_example(() => {
-    write_file("squares.csv", "{start}, ash\"\n")
-    expect run_command("project.json squares.csv") == refused(1, stray_quote)
+  start = "{sheet_header},notes\n0,0,90,0,0,0,0,0,1,\"rim, base, lug\nshell, bone"
+  expect run_designate(squares: "{start}, ash\"\n") == refused(1, stray_quote)
 
-    write_file("squares.csv", "{start}\"\n1,0,90,0,0,0,0,0,2,\"bags 1, 2, 3, 4, 5, 6\"\n")
-    stdout = """
-      2 squares walked, with 3 sherds and 0 walls
-      0 sites, 0 scatters and 1 cluster of isolated finds
+  squares = "{start}\"\n1,0,90,0,0,0,0,0,2,\"bags 1, 2, 3, 4, 5, 6\"\n"
+  stdout = """
+    2 squares walked, with 3 sherds and 0 walls
+    0 sites, 0 scatters and 1 cluster of isolated finds
 
-      Cluster 1: isolated finds
-        Squares    (0,0) (1,0)
-        Area       800 m²
-        Density    27 to 55 adjusted sherds per hectare (thin)
-        Walls      0
-        Sherds     3 (plain 3)
-        Unwalked   (-1,-1) (0,-1) (1,-1) (2,-1) (-1,0) (2,0) (-1,1) (0,1) (1,1) (2,1)
+    Cluster 1: isolated finds
+      Squares    (0,0) (1,0)
+      Area       800 m²
+      Density    27 to 55 adjusted sherds per hectare (thin)
+      Walls      0
+      Sherds     3 (plain 3)
+      Unwalked   (-1,-1) (0,-1) (1,-1) (2,-1) (-1,0) (2,0) (-1,1) (0,1) (1,1) (2,1)
 
-      """
-    expect run_command("project.json squares.csv") == CommandResult { stdout }
-  })
-}
-
-fn expect_report(rows: Str, report: Str) {
-  with_example(() => {
-    write_file("squares.csv", "{header}\n{rows}\n")
-    expect run_command("project.json squares.csv") == CommandResult { stdout: "{report}\n" }
-  })
+    """
+  expect run_designate(squares: squares) == printed(stdout)
 }
 
 test "warns when one barely seen sherd joins two sites" with scenarios {
-  rows = """
-    0,0,90,3,0,9,0,0,30
-    1,0,5,0,0,0,0,0,1
-    2,0,90,3,0,0,0,9,30
-    """
-  report = """
+  squares = sheet_of(["0,0,90,3,0,9,0,0,30", "1,0,5,0,0,0,0,0,1", "2,0,90,3,0,0,0,9,30"])
+  stdout = """
     3 squares walked, with 79 sherds and 6 walls
     1 site, 0 scatters and 0 clusters of isolated finds
 
@@ -145,19 +168,17 @@ test "warns when one barely seen sherd joins two sites" with scenarios {
       Doubtful   (1,0)
       Warning    2 separate sites without its doubtful squares
       Unwalked   (-1,-1) (0,-1) (1,-1) (2,-1) (3,-1) (-1,0) (3,0) (-1,1) (0,1) (1,1) (2,1) (3,1)
+
     """
-  expect_report(rows, report)
+  expect run_designate(squares: squares) == printed(stdout)
 }
 
 test "warns when a site needs its doubtful square, and only lists another cluster's"
     with scenarios {
-  rows = """
-    0,0,90,0,0,0,0,0,15
-    1,0,90,0,0,0,0,0,14
-    2,0,10,0,0,0,0,0,1
-    9,0,10,0,0,0,0,0,1
-    """
-  report = """
+  squares = sheet_of([
+    "0,0,90,0,0,0,0,0,15", "1,0,90,0,0,0,0,0,14", "2,0,10,0,0,0,0,0,1", "9,0,10,0,0,0,0,0,1",
+  ])
+  stdout = """
     4 squares walked, with 31 sherds and 0 walls
     1 site, 0 scatters and 1 cluster of isolated finds
 
@@ -179,21 +200,17 @@ test "warns when a site needs its doubtful square, and only lists another cluste
       Sherds     1 (plain 1)
       Doubtful   (9,0)
       Unwalked   (8,-1) (9,-1) (10,-1) (8,0) (10,0) (8,1) (9,1) (10,1)
+
     """
-  expect_report(rows, report)
+  expect run_designate(squares: squares) == printed(stdout)
 }
 
 test "gives no warning for a site that stands without its doubtful squares" with scenarios {
-  rows = """
-    0,0,90,2,0,0,0,0,0
-    1,0,10,0,0,0,0,0,2
-    2,0,5,1,0,0,0,0,1
-    3,0,90,2,0,0,0,0,0
-    0,1,5,0,0,0,0,0,1
-    4,0,10,0,0,0,0,0,1
-    5,0,15,0,0,0,0,0,1
-    """
-  report = """
+  squares = sheet_of([
+    "0,0,90,2,0,0,0,0,0", "1,0,10,0,0,0,0,0,2", "2,0,5,1,0,0,0,0,1", "3,0,90,2,0,0,0,0,0",
+    "0,1,5,0,0,0,0,0,1", "4,0,10,0,0,0,0,0,1", "5,0,15,0,0,0,0,0,1",
+  ])
+  stdout = """
     7 squares walked, with 6 sherds and 5 walls
     1 site, 0 scatters and 1 cluster of isolated finds
 
@@ -215,18 +232,16 @@ test "gives no warning for a site that stands without its doubtful squares" with
       Sherds     1 (plain 1)
       Unwalked   (4,-1) (5,-1) (6,-1) (6,0) (4,1) (5,1) (6,1)
       Obscured   (5,0)
+
     """
-  expect_report(rows, report)
+  expect run_designate(squares: squares) == printed(stdout)
 }
 
 test "--json ends each cluster with its doubtful squares, and its sites without them"
     with scenarios {
-  rows = """
-    0,0,90,2,0,0,0,0,0
-    1,0,5,0,0,0,0,0,1
-    1,1,90,2,0,0,0,0,0
-    9,0,10,0,0,0,0,0,1
-    """
+  squares = sheet_of([
+    "0,0,90,2,0,0,0,0,0", "1,0,5,0,0,0,0,0,1", "1,1,90,2,0,0,0,0,0", "9,0,10,0,0,0,0,0,1",
+  ])
   stdout = [
     `{"clusters":[{"number":1,"class":"site","is_core":true,"area_square_metres":1200,"walls":4,`,
     `"total_sherds":1,"sherds":{"plain":1},"periods":[],`,
@@ -248,19 +263,11 @@ test "--json ends each cluster with its doubtful squares, and its sites without 
     `"doubtful":[{"east":9,"north":0}],"sites_without_doubtful":0}],"links":[]}`,
     "\n",
   ].join("")
-  with_example(() => {
-    write_file("project.json", project_file.replace("edges_and_corners", "edges"))
-    write_file("squares.csv", "{header}\n{rows}\n")
-    expect run_command("--json project.json squares.csv") == CommandResult { stdout }
-  })
+  expect run_designate("--json", project: edges_project, squares: squares) == printed(stdout)
 }
 
 test "three sites in a row have two links" with scenarios {
-  rows = """
-    0,0,90,3,0,0,0,0,0
-    2,0,90,3,0,0,0,0,0
-    4,0,90,3,0,0,0,0,0
-    """
+  squares = sheet_of(["0,0,90,3,0,0,0,0,0", "2,0,90,3,0,0,0,0,0", "4,0,90,3,0,0,0,0,0"])
   stdout = """
     3 squares walked, with 0 sherds and 9 walls
     3 sites, 0 scatters and 0 clusters of isolated finds
@@ -296,42 +303,34 @@ test "three sites in a row have two links" with scenarios {
       Unwalked   (3,0)
 
     """
-  with_example(() => {
-    write_file("project.json", project_file.replace("edges_and_corners", "edges"))
-    write_file("squares.csv", "{header}\n{rows}\n")
-    expect run_command("project.json squares.csv") == CommandResult { stdout }
-  })
-}
-
-// Runs the command on the example's project, with this register.
-fn run_with(register: Str, options: Str = "") -> CommandResult {
-  write_file("register.csv", register)
-  run_command("{options} --register register.csv project.json squares.csv")
+  expect run_designate(project: edges_project, squares: squares) == printed(stdout)
 }
 
 test "--register puts a site's code after its number" with scenarios {
-  stdout = report_file.utf8_lossy()
+  stdout = example_report
     .replace("Cluster 2:", "Cluster 2 (S7):")
     .replace("Sites 1 and 2 ", "Sites 1 and 2 (S7) ")
-  with_example(() => {
-    expect run_with("code,name,east,north\nS3,,1,2\nS7,Cerro,5,1\nS8,,5,1\n")
-      == CommandResult { stdout }
-    expect run_with("code,name,east,north\nS3,,2,1\n").stdout.contains("Sites 1 (S3) and 2 could")
-    expect run_with("code,name,east,north\n").stdout == report_file.utf8_lossy()
-  })
+  expect run_designate(register: "code,name,east,north\nS3,,1,2\nS7,Cerro,5,1\nS8,,5,1\n")
+    == printed(stdout)
+
+  report = run_designate(register: "code,name,east,north\nS3,,2,1\n").stdout
+  expect report.contains("Sites 1 (S3) and 2 could")
+  expect run_designate(register: "code,name,east,north\n").stdout == example_report
 }
 
 test "a register that's empty or unreadable stops the report" with scenarios {
+  expect run_designate(register: "") == refused(1, "register.csv: line 1: the register is empty")
   with_example(() => {
-    expect run_with("") == refused(1, "register.csv: line 1: the register is empty")
     expect run_command("--register x project.json squares.csv")
       == refused(2, "x: no such file or folder")
   })
 }
 
 test "--json with --register ends each cluster with its code, or null" with scenarios {
-  finds = Map.of_pairs([(8, "90,2,0,0,0,0,0"), (10, "90,3,0,0,0,0,0"), (12, "100,0,0,0,0,0,1")])
-  rows = List.filled_by(21, at => "{at % 7},{at / 7},{finds.get(at) else "90,0,0,0,0,0,0"}")
+  squares = sheet_of(
+    ["1,1,90,2,0,0,0,0,0", "3,1,90,3,0,0,0,0,0", "5,1,100,0,0,0,0,0,1"],
+    empty: "0..=6,0..=2",
+  )
   stdout = [
     `{"clusters":[{"number":1,"class":"site","is_core":true,"area_square_metres":400,"walls":2,`,
     `"total_sherds":0,"sherds":{},"periods":[],`,
@@ -348,22 +347,19 @@ test "--json with --register ends each cluster with its code, or null" with scen
     `"unresolved":[],"doubtful":[],"sites_without_doubtful":0,"code":null}],"links":[]}`,
     "\n",
   ].join("")
-  with_example(() => {
-    write_file("squares.csv", "{header}\n{rows.join("\n")}\n")
-    expect run_with("code,name,east,north\nS4,,3,1\nS2,,5,1\n", "--json")
-      == CommandResult { stdout }
-    expect run_with("code,name,east,north\n", "--json").stdout == stdout.replace(`"S4"`, "null")
-  })
+  register = "code,name,east,north\nS4,,3,1\nS2,,5,1\n"
+  expect run_designate("--json", squares: squares, register: register) == printed(stdout)
+  expect run_designate("--json", squares: squares, register: "code,name,east,north\n")
+    == printed(stdout.replace(`"S4"`, "null"))
 }
 
 const register_header = "code,name,east,north,status,cluster,area,walls,sherds,"
   + "confirmed,possible,unresolved,could_join,sites_without_doubtful"
 
-// The example's walked squares, and more rows whose notes are blank.
-fn squares_with(rows: [Str]) -> Text {
-  walked = squares_file.replace("3,1,,,,,,,,standing maize\n4,1,,,,,,,,standing maize\n", "")
-  walked.utf8_lossy() + rows.map(row => "{row},\n").join("")
-}
+// The example's walked squares, without their notes.
+const example_rows: List<Text> = example_squares.lines()[1..]
+  .filter(line => not line.contains(",,"))
+  .map(line => Text(line.cut_last(',').0))
 
 test "--sites starts a register" with scenarios {
   stdout = """
@@ -372,16 +368,16 @@ test "--sites starts a register" with scenarios {
     S2,,5,1,site,2,400,3,12,,Middle Horizon; Late Intermediate; Late Horizon,1,S1,1
 
     """
-  with_example(() => {
-    expect run_command("--sites project.json squares.csv") == CommandResult { stdout }
-  })
+  expect run_designate("--sites") == printed(stdout)
 }
 
 test "codes and names last when the clusters are renumbered" with scenarios {
-  squares = squares_with([
-    "10,-5,20,0,0,0,0,0,9", "11,-5,100,0,0,0,0,3,13", "10,-4,50,0,0,0,0,0,16",
-    "20,-5,90,0,4,0,0,0,40", "21,-5,90,1,0,0,0,0,0",
-  ])
+  squares = sheet_of(
+    example_rows + [
+      "10,-5,20,0,0,0,0,0,9", "11,-5,100,0,0,0,0,3,13", "10,-4,50,0,0,0,0,0,16",
+      "20,-5,90,0,4,0,0,0,40", "21,-5,90,1,0,0,0,0,0",
+    ]
+  )
   register = """
     {register_header}
     S1,,1,1,site,1,800,0,32,Middle Horizon,Late Intermediate; Late Horizon,2,S2,1
@@ -396,17 +392,14 @@ test "codes and names last when the clusters are renumbered" with scenarios {
     S4,,21,-5,site,2,800,1,44,Early Intermediate,,10,,1
 
     """
-  with_example(() => {
-    write_file("squares.csv", squares)
-    expect run_with(register, "--sites") == CommandResult { stdout }
-    expect read_file("register.csv") == register
-  })
+  expect run_designate("--sites", squares: squares, register: register) == printed(stdout)
 }
 
 test "sites that are joined take the lowest code, by number" with scenarios {
-  squares = squares_with([
-    "3,1,5,0,0,0,0,0,1", "4,1,10,0,0,0,0,2,0", "2,-2,90,2,0,0,0,0,0", "4,-2,90,2,0,0,0,0,0",
-  ])
+  squares = sheet_of(
+    example_rows
+      + ["3,1,5,0,0,0,0,0,1", "4,1,10,0,0,0,0,2,0", "2,-2,90,2,0,0,0,0,0", "4,-2,90,2,0,0,0,0,0"]
+  )
   register = """
     north,east,name,code
     1,1,Pampa,S10
@@ -424,15 +417,12 @@ test "sites that are joined take the lowest code, by number" with scenarios {
     S100,,2,-2,site,1,400,2,0,,,8,S9; S20,1
 
     """
-  with_example(() => {
-    write_file("squares.csv", squares)
-    expect run_with(register, "--sites") == CommandResult { stdout }
-  })
+  expect run_designate("--sites", squares: squares, register: register) == printed(stdout)
 }
 
 test "each status is worked out afresh, and no code is dropped" with scenarios {
-  squares =
-    squares_with(["30,30,0,2,0,0,0,0,0"]).replace("3,0,10,0,0,0,0,0,0", "3,0,15,0,0,0,0,0,1")
+  squares = sheet_of(example_rows + ["30,30,0,2,0,0,0,0,0"])
+    .replace("3,0,10,0,0,0,0,0,0", "3,0,15,0,0,0,0,0,1")
   register = """
     code,name,east,north,status
     S1,,2,1,site
@@ -456,56 +446,46 @@ test "each status is worked out afresh, and no code is dropped" with scenarios {
     S13,,30,30,site,3,400,2,0,,,8,,1
 
     """
-  with_example(() => {
-    write_file("squares.csv", squares)
-    expect run_with(register, "--sites") == CommandResult { stdout }
-  })
+  expect run_designate("--sites", squares: squares, register: register) == printed(stdout)
 }
 
 test "a mistake in the register names its file and line, and nothing is printed" with scenarios {
   options = each("--sites", "--json", "")
-  with_example(() => {
-    expect run_with("code,name,east,north\nS1,,1,1\nS2,,5,1\nS1,,9,9\n", options)
-      == refused(1, "register.csv: line 4: S1 is listed twice")
-    expect run_with("code,name,east,north\nS1,Pampa,1,1\nS2,\",5,1\nS3,\",9,9\n", options)
-      == refused(
-        1,
-        "register.csv: line 3: a cell can't have a line break. Look for a stray quotation mark",
-      )
-  })
+  expect run_designate(options, register: "code,name,east,north\nS1,,1,1\nS2,,5,1\nS1,,9,9\n")
+    == refused(1, "register.csv: line 4: S1 is listed twice")
+
+  ditto_marks = "code,name,east,north\nS1,Pampa,1,1\nS2,\",5,1\nS3,\",9,9\n"
+  message = "register.csv: line 3: a cell can't have a line break. Look for a stray quotation mark"
+  expect run_designate(options, register: ditto_marks) == refused(1, message)
 }
 
 test "running out of codes stops --sites, but not a report" with scenarios {
   register = "code,name,east,north\nS999999999,,1,1\n"
-  with_example(() => {
-    expect run_with(register, "--sites")
-      == refused(1, "register.csv: a site needs a new code, and there's none after S999999999")
-    expect run_with(register).stdout.contains("Cluster 1 (S999999999): site")
-  })
+  expect run_designate("--sites", register: register)
+    == refused(1, "register.csv: a site needs a new code, and there's none after S999999999")
+  expect run_designate(register: register).stdout.contains("Cluster 1 (S999999999): site")
 }
 
 test "--sites can't be used with --json" with scenarios {
-  with_example(() => {
-    result = run_command("--sites --json project.json squares.csv")
-    expect result.exit_code == 2 and result.stdout == ""
-    expect result.stderr.contains("--sites can't be used with --json")
-  })
+  result = run_designate("--sites --json")
+  expect result.exit_code == 2 and result.stdout == ""
+  expect result.stderr.contains("--sites can't be used with --json")
 }
 
 test "a register is accepted back even if a period's name has a line break" with scenarios {
-  with_example(() => {
-    write_file("project.json", project_file.replace("Late Horizon", `\"Late\",\r\nHorizon`))
-    stdout = run_command("--sites project.json squares.csv").stdout
-    expect stdout.contains(`,"Late Intermediate; ""Late"",��Horizon",`)
-    expect run_with(stdout, "--sites") == CommandResult { stdout }
-  })
+  project = example_project.replace("Late Horizon", `\"Late\",\r\nHorizon`)
+  stdout = run_designate("--sites", project: project).stdout
+  expect stdout.contains(`,"Late Intermediate; ""Late"",��Horizon",`)
+  expect run_designate("--sites", project: project, register: stdout) == printed(stdout)
 }
 
 test "a second register is refused, so that the first one's codes aren't lost" with scenarios {
   with_example(() => {
     write_file("other.csv", "code,name,east,north\nS1,,9,9\n")
-    result = run_with("code,name,east,north\n", "--sites --register other.csv")
-    expect result == refused(2, "--register was given twice (see --help)")
+    write_file("register.csv", "code,name,east,north\n")
+    options = "--sites --register other.csv --register register.csv"
+    expect run_command("{options} project.json squares.csv")
+      == refused(2, "--register was given twice (see --help)")
   })
 }
 
@@ -522,7 +502,7 @@ test "--help describes each option" with scenarios {
       -h, --help
 
     """
-  with_example(() => { expect run_command("--help") == CommandResult { stdout } })
+  with_example(() => { expect run_command("--help") == printed(stdout) })
 }
 
 test "--halos ends each site's section with its halo" with scenarios {
@@ -564,27 +544,17 @@ test "--halos ends each site's section with its halo" with scenarios {
       Obscured   (3,0)
 
     """
-  with_example(() => {
-    expect run_command("--halos project.json squares.csv") == CommandResult { stdout }
-  })
-}
-
-// A sheet for a field whose corner is (0,0), and which is in full view and empty but for these
-// rows.
-fn field(width: Size, height: Size, rows: [Str]) -> Text {
-  lines = List.filled_by(width * height, at => {
-    square = "{at % width},{at / width},"
-    "{rows.first_where(row => row.starts_with(square)) else "{square}100,0,0,0,0,0,0"}\n"
-  })
-
-  "{header}\n{lines.join("")}"
+  expect run_designate("--halos") == printed(stdout)
 }
 
 test "--halos lists several clusters together, however far they trail" with scenarios {
-  squares = field(8, 5, [
-    "1,1,100,0,0,0,0,1,0", "6,1,100,0,0,0,0,0,1", "2,2,100,0,0,2,0,0,3", "3,2,100,2,0,0,0,0,12",
-    "4,2,100,0,0,2,0,0,0", "5,2,100,0,1,0,0,0,0", "1,3,100,0,0,0,0,0,1",
-  ])
+  squares = sheet_of(
+    [
+      "1,1,100,0,0,0,0,1,0", "6,1,100,0,0,0,0,0,1", "2,2,100,0,0,2,0,0,3", "3,2,100,2,0,0,0,0,12",
+      "4,2,100,0,0,2,0,0,0", "5,2,100,0,1,0,0,0,0", "1,3,100,0,0,0,0,0,1",
+    ],
+    empty: "0..=7,0..=4",
+  )
   stdout = """
     40 squares walked, with 23 sherds and 2 walls
     1 site, 1 scatter and 1 cluster of isolated finds
@@ -599,13 +569,11 @@ test "--halos lists several clusters together, however far they trail" with scen
       In halo    11 (Gallinazo 1, Wari 4, Inca 1, plain 5)
 
     """
-  with_example(() => {
-    write_file("squares.csv", squares)
-    expect run_command("--halos project.json squares.csv") == CommandResult { stdout }
-  })
+  expect run_designate("--halos", squares: squares) == printed(stdout)
 }
 
 test "--halos goes by the project's neighbors" with scenarios {
+  squares = sheet_of(["1,1,100,2,0,0,0,0,0", "2,2,100,0,0,0,0,1,0"], empty: "0..=3,0..=3")
   by_corners = """
     16 squares walked, with 1 sherd and 2 walls
     1 site, 0 scatters and 1 cluster of isolated finds
@@ -640,16 +608,15 @@ test "--halos goes by the project's neighbors" with scenarios {
       Possible   Late Horizon (1 diagnostic, 0 ambiguous)
 
     """
-  with_example(() => {
-    write_file("squares.csv", field(4, 4, ["1,1,100,2,0,0,0,0,0", "2,2,100,0,0,0,0,1,0"]))
-    expect run_command("--halos project.json squares.csv") == CommandResult { stdout: by_corners }
-
-    write_file("project.json", project_file.replace("edges_and_corners", "edges"))
-    expect run_command("--halos project.json squares.csv") == CommandResult { stdout: by_edges }
-  })
+  expect run_designate("--halos", squares: squares) == printed(by_corners)
+  expect run_designate("--halos", project: edges_project, squares: squares) == printed(by_edges)
 }
 
 test "--halos gives no halo to a core cluster that isn't a site" with scenarios {
+  squares = sheet_of(
+    ["1,1,100,0,0,0,0,0,12", "2,1,100,0,0,0,0,0,5", "5,1,100,2,0,0,0,0,0"],
+    empty: "0..=6,0..=2",
+  )
   stdout = """
     21 squares walked, with 17 sherds and 2 walls
     1 site, 2 scatters and 0 clusters of isolated finds
@@ -676,19 +643,17 @@ test "--halos gives no halo to a core cluster that isn't a site" with scenarios 
       Sherds     5 (plain 5)
 
     """
-  with_example(() => {
-    write_file("squares.csv", field(7, 3, [
-      "1,1,100,0,0,0,0,0,12", "2,1,100,0,0,0,0,0,5", "5,1,100,2,0,0,0,0,0",
-    ]))
-    expect run_command("--halos project.json squares.csv") == CommandResult { stdout }
-  })
+  expect run_designate("--halos", squares: squares) == printed(stdout)
 }
 
 test "--halos works with --register" with scenarios {
-  squares = field(7, 3, [
-    "1,1,100,0,0,0,2,0,0", "2,1,100,2,0,0,0,0,0", "3,1,,,,,,,", "4,1,100,3,0,0,0,0,4",
-    "5,1,100,0,0,1,0,0,6",
-  ])
+  squares = sheet_of(
+    [
+      "1,1,100,0,0,0,2,0,0", "2,1,100,2,0,0,0,0,0", "3,1,,,,,,,", "4,1,100,3,0,0,0,0,4",
+      "5,1,100,0,0,1,0,0,6",
+    ],
+    empty: "0..=6,0..=2",
+  )
   stdout = """
     20 squares walked, with 13 sherds and 5 walls
     2 sites, 1 scatter and 1 cluster of isolated finds
@@ -717,17 +682,16 @@ test "--halos works with --register" with scenarios {
       Unwalked   (3,1)
 
     """
-  with_example(() => {
-    write_file("squares.csv", squares)
-    expect run_with("code,name,east,north\nS7,Pampa,4,1\n", "--halos") == CommandResult { stdout }
-  })
+  register = "code,name,east,north\nS7,Pampa,4,1\n"
+  expect run_designate("--halos", squares: squares, register: register) == printed(stdout)
 }
 
 test "with --halos, a cluster that touches two sites keeps its section and its number"
     with scenarios {
-  squares = field(6, 3, [
-    "1,1,100,0,0,0,0,1,0", "2,1,100,2,0,0,0,0,0", "3,1,100,0,0,0,0,0,5", "4,1,100,3,0,0,0,0,0",
-  ])
+  squares = sheet_of(
+    ["1,1,100,0,0,0,0,1,0", "2,1,100,2,0,0,0,0,0", "3,1,100,0,0,0,0,0,5", "4,1,100,3,0,0,0,0,0"],
+    empty: "0..=5,0..=2",
+  )
   stdout = """
     18 squares walked, with 6 sherds and 5 walls
     2 sites, 1 scatter and 1 cluster of isolated finds
@@ -756,15 +720,7 @@ test "with --halos, a cluster that touches two sites keeps its section and its n
       Sherds     5 (plain 5)
 
     """
-  with_example(() => {
-    write_file("squares.csv", squares)
-    expect run_command("--halos project.json squares.csv") == CommandResult { stdout }
-  })
-}
-
-// A sheet with these rows, and with these other squares walked and empty.
-fn sheet_of(rows: [Str], empty: Str) -> Text {
-  "{header}\n{rows.join("\n")}\n{empty.words().map(square => "{square},90,0,0,0,0,0,0\n").join("")}"
+  expect run_designate("--halos", squares: squares) == printed(stdout)
 }
 
 test "--halos lists the unwalked ground that a halo runs into" with scenarios {
@@ -787,10 +743,7 @@ test "--halos lists the unwalked ground that a halo runs into" with scenarios {
       Halo gaps  unwalked (2,-1) (2,0) (2,1)
 
     """
-  with_example(() => {
-    write_file("squares.csv", squares)
-    expect run_command("--halos project.json squares.csv") == CommandResult { stdout }
-  })
+  expect run_designate("--halos", squares: squares) == printed(stdout)
 }
 
 test "a halo's gaps include its own obscured squares" with scenarios {
@@ -813,10 +766,7 @@ test "a halo's gaps include its own obscured squares" with scenarios {
       Halo gaps  obscured (2,0) (3,1)
 
     """
-  with_example(() => {
-    write_file("squares.csv", squares)
-    expect run_command("--halos project.json squares.csv") == CommandResult { stdout }
-  })
+  expect run_designate("--halos", squares: squares) == printed(stdout)
 }
 
 test "a halo's gaps come from all its clusters, even if the site lists them too" with scenarios {
@@ -840,10 +790,7 @@ test "a halo's gaps come from all its clusters, even if the site lists them too"
       Halo gaps  unwalked (-2,0) (0,1); obscured (2,-1)
 
     """
-  with_example(() => {
-    write_file("squares.csv", squares)
-    expect run_command("--halos project.json squares.csv") == CommandResult { stdout }
-  })
+  expect run_designate("--halos", squares: squares) == printed(stdout)
 }
 
 test "a halo's gaps go by the project's neighbors, with a register too" with scenarios {
@@ -866,11 +813,9 @@ test "a halo's gaps go by the project's neighbors, with a register too" with sce
       Halo gaps  unwalked (3,0) (2,1)
 
     """
-  with_example(() => {
-    write_file("project.json", project_file.replace("edges_and_corners", "edges"))
-    write_file("squares.csv", squares)
-    expect run_with("code,name,east,north\nS7,Cerro,0,0\n", "--halos") == CommandResult { stdout }
-  })
+  register = "code,name,east,north\nS7,Cerro,0,0\n"
+  expect run_designate("--halos", project: edges_project, squares: squares, register: register)
+    == printed(stdout)
 }
 
 test "a halo with no gaps has no row for them, and doesn't take a shared cluster's" with scenarios {
@@ -908,16 +853,11 @@ test "a halo with no gaps has no row for them, and doesn't take a shared cluster
       Unwalked   (2,1)
 
     """
-  with_example(() => {
-    write_file("squares.csv", squares)
-    expect run_command("--halos project.json squares.csv") == CommandResult { stdout }
-  })
+  expect run_designate("--halos", squares: squares) == printed(stdout)
 }
 
 test "--halos can't be used with --json or --sites" with scenarios {
   options = each("--json", "--sites", "--json --sites")
-  with_example(() => {
-    expect run_command("--halos {options} project.json squares.csv")
-      == refused(2, "--halos can't be used with --json or --sites (see --help)")
-  })
+  expect run_designate("--halos {options}")
+    == refused(2, "--halos can't be used with --json or --sites (see --help)")
 }
