@@ -1,7 +1,8 @@
 // How the command reads the project and the sheet, and how it ends if a file or its output fails.
 import server/scenarios { run_command, start_command, write_file }
 import ../main {
-  example_project, example_squares, printed, refused, run_designate, sheet_header, with_example,
+  example_project, example_squares, printed, refused, run_designate, sheet_header, sheet_of,
+  with_example,
 }
 
 const stray_quote = "squares.csv: line 2: a quotation mark may have taken in other rows. "
@@ -20,6 +21,17 @@ test "a mistake names its file and place, and no report is printed" with scenari
     expect run_command("project.json x") == refused(2, "x: no such file or folder")
     expect run_command("project.json").exit_code == 2
   })
+}
+
+test "a blank coordinate in the sheet is called blank" with scenarios {
+  expect run_designate(squares: sheet_of([",0,90,2,0,0,0,0,0"]))
+    == refused(1, `squares.csv: line 2: "east" is blank`)
+}
+
+test "a malformed row of the sheet is refused at the line where reading stopped" with scenarios {
+  squares = "{sheet_header},notes\n0,0,90,2,0,0,0,0,0,\"Huaca\nalta\" north\n"
+  expect run_designate(squares: squares)
+    == refused(1, "squares.csv: line 3: there's text after a cell's closing quote")
 }
 
 test "ditto marks don't hide a row that has dashes for counts" with scenarios {

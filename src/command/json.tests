@@ -48,6 +48,42 @@ test "--json ends each cluster with its doubtful squares, and its sites without 
   expect run_designate("--json", project: edges_project, squares: squares) == printed(stdout)
 }
 
+test "--json says whether each square of a link is unwalked or obscured" with scenarios {
+  squares = sheet_of([
+    "0,0,0,2,0,0,0,0,0", "2,0,100,0,0,0,0,0,10", "3,0,10,0,0,0,0,0,0", "4,0,90,2,0,0,0,0,0",
+  ])
+  stdout = [
+    `{"clusters":[{"number":1,"class":"site","is_core":true,"area_square_metres":400,"walls":2,`,
+    `"total_sherds":0,"sherds":{},"periods":[],`,
+    `"squares":[{"east":0,"north":0,"visibility":0,"walls":2,"sherds":{},`,
+    `"adjusted_density":null}],`,
+    `"unresolved":[{"east":0,"north":-1,"reason":"unwalked"},`,
+    `{"east":-1,"north":0,"reason":"unwalked"},{"east":1,"north":0,"reason":"unwalked"},`,
+    `{"east":0,"north":1,"reason":"unwalked"}],`,
+    `"doubtful":[],"sites_without_doubtful":1},`,
+    `{"number":2,"class":"scatter","is_core":true,"area_square_metres":400,"walls":0,`,
+    `"total_sherds":10,"sherds":{"plain":10},"periods":[],`,
+    `"squares":[{"east":2,"north":0,"visibility":100,"walls":0,"sherds":{"plain":10},`,
+    `"adjusted_density":250}],`,
+    `"unresolved":[{"east":2,"north":-1,"reason":"unwalked"},`,
+    `{"east":1,"north":0,"reason":"unwalked"},{"east":3,"north":0,"reason":"obscured"},`,
+    `{"east":2,"north":1,"reason":"unwalked"}],`,
+    `"doubtful":[],"sites_without_doubtful":0},`,
+    `{"number":3,"class":"site","is_core":true,"area_square_metres":400,"walls":2,`,
+    `"total_sherds":0,"sherds":{},"periods":[],`,
+    `"squares":[{"east":4,"north":0,"visibility":90,"walls":2,"sherds":{},"adjusted_density":0}],`,
+    `"unresolved":[{"east":4,"north":-1,"reason":"unwalked"},`,
+    `{"east":3,"north":0,"reason":"obscured"},{"east":5,"north":0,"reason":"unwalked"},`,
+    `{"east":4,"north":1,"reason":"unwalked"}],`,
+    `"doubtful":[],"sites_without_doubtful":1}],`,
+    `"links":[{"sites":[1,3],"fewest_squares":2,`,
+    `"squares":[{"east":1,"north":0,"reason":"unwalked"},`,
+    `{"east":3,"north":0,"reason":"obscured"}]}]}`,
+    "\n",
+  ].join("")
+  expect run_designate("--json", project: edges_project, squares: squares) == printed(stdout)
+}
+
 test "--json with --register ends each cluster with its code, or null" with scenarios {
   squares = sheet_of(
     ["1,1,90,2,0,0,0,0,0", "3,1,90,3,0,0,0,0,0", "5,1,100,0,0,0,0,0,1"],

@@ -1,6 +1,6 @@
 // The command with --register. The tests that update a register are in sites.tests.
 import server/scenarios { run_command, write_file }
-import ../main { example_report, printed, refused, run_designate, with_example }
+import ../main { example_report, printed, refused, run_designate, sheet_of, with_example }
 
 test "--register puts a site's code after its number" with scenarios {
   stdout = example_report
@@ -30,6 +30,19 @@ test "a mistake in the register names its file and line, and nothing is printed"
   ditto_marks = "code,name,east,north\nS1,Pampa,1,1\nS2,\",5,1\nS3,\",9,9\n"
   message = "register.csv: line 3: a cell can't have a line break. Look for a stray quotation mark"
   expect run_designate(options, register: ditto_marks) == refused(1, message)
+}
+
+test "a blank coordinate in the register isn't a whole number" with scenarios {
+  squares = sheet_of(["0,0,90,2,0,0,0,0,0"])
+  expect run_designate(squares: squares, register: "code,name,east,north\nS1,Pampa,,0\n")
+    == refused(1, `register.csv: line 2: "east" has to be a whole number`)
+}
+
+test "a malformed row of the register is refused at the line where it begins" with scenarios {
+  squares = sheet_of(["0,0,90,2,0,0,0,0,0"])
+  register = "code,name,east,north\nS1,\"Huaca\nalta\" north,0,0\n"
+  expect run_designate(squares: squares, register: register)
+    == refused(1, "register.csv: line 2: there's text after a cell's closing quote")
 }
 
 test "a second register is refused, so that the first one's codes aren't lost" with scenarios {

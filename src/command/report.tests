@@ -16,6 +16,44 @@ test "a period's name can't forge a line of the report" with scenarios {
   expect run_designate(project: project).stdout.lines().size == example_report.lines().size
 }
 
+test "an obscured square counts as walked, and isn't listed if it's away from every cluster"
+    with scenarios {
+  // This is how a spreadsheet might save it.
+  squares = [
+    "\u{feff}plain,Inca, Chimu\u{301} ,Wari,Gallinazo,walls,visibility,north,east,notes\r\n",
+    "0,0,0,0,0,2,0,0,0,\"under cane, looted\"\r\n",
+    ",,,,,,,,,\r\n",
+    "2,0,4,0,0,1,50,0,6,\r\n",
+    "0,0,0,0,0,1,0,0,5,\r\n",
+    "0,0,0,0,0,0,5,20,20,thicket\r\n",
+  ].join("")
+  stdout = """
+    4 squares walked, with 6 sherds and 4 walls
+    2 sites, 0 scatters and 0 clusters of isolated finds
+
+    Cluster 1: site
+      Squares    (0,0)
+      Area       400 m²
+      Density    unknown (core)
+      Walls      2
+      Sherds     0
+      Unwalked   (-1,-1) (0,-1) (1,-1) (-1,0) (1,0) (-1,1) (0,1) (1,1)
+
+    Cluster 2: site
+      Squares    (5,0) (6,0)
+      Area       800 m²
+      Density    300 adjusted sherds per hectare, partly unknown (core)
+      Walls      2
+      Sherds     6 (Chimú 4, plain 2)
+      Possible   Middle Horizon (0 diagnostic, 4 ambiguous)
+      Possible   Late Intermediate (0 diagnostic, 4 ambiguous)
+      Possible   Late Horizon (0 diagnostic, 4 ambiguous)
+      Unwalked   (4,-1) (5,-1) (6,-1) (7,-1) (4,0) (7,0) (4,1) (5,1) (6,1) (7,1)
+
+    """
+  expect run_designate(squares: squares) == printed(stdout)
+}
+
 test "three sites in a row have two links" with scenarios {
   squares = sheet_of(["0,0,90,3,0,0,0,0,0", "2,0,90,3,0,0,0,0,0", "4,0,90,3,0,0,0,0,0"])
   stdout = """

@@ -98,6 +98,22 @@ test "each status is worked out afresh, and no code is dropped" with scenarios {
   expect run_designate("--sites", squares: squares, register: register) == printed(stdout)
 }
 
+test "a site gets a new code if its only datum drops out of it" with scenarios {
+  squares = sheet_of([
+    "0,0,100,0,0,0,0,0,9", "1,0,30,0,0,0,0,0,8", "2,0,30,0,0,0,0,0,8", "3,0,30,0,0,0,0,0,8",
+    "4,0,30,0,0,0,0,0,8", "9,9,0,0,0,0,0,0,0",
+  ])
+  register = ",,,\ncode,name,east,north\n S1 , Pampa , 0,0 \nS4,,9,9\n"
+  stdout = """
+    {register_header}
+    S1, Pampa ,0,0,scatter,2,,,,,,,,
+    S4,,9,9,obscured,,,,,,,,,
+    S5,,1,0,site,1,1600,0,32,,,13,,1
+
+    """
+  expect run_designate("--sites", squares: squares, register: register) == printed(stdout)
+}
+
 test "a register is accepted back even if a period's name has a line break" with scenarios {
   project = example_project.replace("Late Horizon", `\"Late\",\r\nHorizon`)
   stdout = run_designate("--sites", project: project).stdout
@@ -110,6 +126,13 @@ test "running out of codes stops --sites, but not a report" with scenarios {
   expect run_designate("--sites", register: register)
     == refused(1, "register.csv: a site needs a new code, and there's none after S999999999")
   expect run_designate(register: register).stdout.contains("Cluster 1 (S999999999): site")
+}
+
+test "the last code isn't issued again, even if it's no longer a site's" with scenarios {
+  squares = sheet_of(["0,0,90,2,0,0,0,0,0"])
+  register = "code,name,east,north\nS999999999,,9,9\n"
+  expect run_designate("--sites", squares: squares, register: register)
+    == refused(1, "register.csv: a site needs a new code, and there's none after S999999999")
 }
 
 test "--sites can't be used with --json" with scenarios {
