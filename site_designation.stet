@@ -7,6 +7,7 @@
 pub module
 
 import ./src/cluster
+import ./src/csv_checks
 import ./src/dating
 import ./src/designation
 import ./src/grid
@@ -32,7 +33,7 @@ pub type Survey = survey.Survey
 pub type Walked = survey.Walked
 pub type Square = grid.Square
 pub type Refusal = survey.Refusal
-pub type SheetError = sheet.SheetError
+pub type SheetError = csv_checks.SheetError
 
 // The answer.
 pub type Designation = designation.Designation

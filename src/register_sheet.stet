@@ -1,13 +1,14 @@
-// The register as CSV, with a row for each code.
+// The register as CSV, with a row for each code. csv_checks.stet says how reading it differs from
+// reading a survey.
 import csv
 import printf
+import ./csv_checks { SheetError, check_has_columns, problem, whole_number }
 import ./designation { Designation }
 import ./grid { Square }
 import ./project { plain_name }
 import ./register {
   Datum, OutOfCodes, Register, Registered, code_label, has_line_break, parse_code,
 }
-import ./sheet { SheetError }
 import ./site_table { Figures, Row, Standing, tabulate }
 import ./survey { Refusal, Survey }
 
@@ -27,23 +28,23 @@ pub fn read_register(text: Str) -> Register fails SheetError {
   var rows = csv.reader(text, ',')
 
   // A shell's `>` empties a file before it's read. To start again from S1 would reuse its codes.
-  if not next_row(edit rows) {
+  if not next_nonblank_row(edit rows) {
     fail SheetError { line: 1, message: "the register is empty" }
   }
 
   header = rows.row.map(name => plain_name(name))
-  check_header(rows, header)
+  check_register_columns(rows, header)
 
   var register = Register {}
-  while next_row(edit rows) {
+  while next_nonblank_row(edit rows) {
     if rows.row.size != header.size { fail problem(rows, "a row needs one cell for each column") }
 
-    code = parse_code(cell(rows, header, "code").trim())
+    code = parse_code(exact_cell(rows, header, "code").trim())
       else fail problem(rows, "a code has to be from S1 to S999999999, with no leading zeros")
     if register.codes.has(code) { fail problem(rows, "{code_label(code)} is listed twice") }
 
     register.codes[code] = Registered {
-      name: cell(rows, header, "name"),
+      name: exact_cell(rows, header, "name"),
       datum: read_datum(rows, header),
     }
   }
@@ -53,8 +54,8 @@ pub fn read_register(text: Str) -> Register fails SheetError {
 
 const line_break_message = "a cell can't have a line break. Look for a stray quotation mark"
 
-// Moves to the next row that isn't blank, or returns false if there's none.
-fn next_row(edit rows: csv.Reader) -> Bool {
+// Returns false if there's none.
+fn next_nonblank_row(edit rows: csv.Reader) -> Bool {
   loop {
     // The failure's own line is where reading stopped, which may not be where the row begins.
     has_row = rows.next() catch e { fail problem(rows, "{e.kind.message()}") }
@@ -64,7 +65,7 @@ fn next_row(edit rows: csv.Reader) -> Bool {
   }
 }
 
-fn check_header(rows: csv.Reader, header: [Text]) {
+fn check_register_columns(rows: csv.Reader, header: [Text]) {
   for at, name in header {
     if not columns.has(name) {
       fail problem(rows, "the column \"{name}\" isn't one of a register's")
@@ -73,26 +74,19 @@ fn check_header(rows: csv.Reader, header: [Text]) {
     if header[..at].has(name) { fail problem(rows, "the column \"{name}\" is listed twice") }
   }
 
-  if needed_columns.first_where(name => not header.has(name)) is some(name) {
-    fail problem(rows, "the column \"{name}\" is missing")
-  }
+  check_has_columns(rows, header, needed_columns)
 }
 
 fn read_datum(rows: csv.Reader, header: [Text]) -> Datum {
-  square = Square { east: number(rows, header, "east"), north: number(rows, header, "north") }
-  Datum.of(square) else fail problem(rows, Refusal.out_of_range.message)
+  east = whole_number(rows, "east", exact_cell(rows, header, "east").trim())
+  north = whole_number(rows, "north", exact_cell(rows, header, "north").trim())
+  Datum.of(Square { east, north }) else fail problem(rows, Refusal.out_of_range.message)
 }
 
-fn number(rows: csv.Reader, header: [Text], column: Str) -> Int {
-  cell(rows, header, column).trim().to_int()
-    else fail problem(rows, "\"{column}\" has to be a whole number")
-}
-
-fn cell(rows: csv.Reader, header: [Text], column: Str) -> Str {
+// The spaces around a cell are kept, since a name has to come back as it was typed.
+fn exact_cell(rows: csv.Reader, header: [Text], column: Str) -> Str {
   rows.row[header.find(column) else panic("the header has every needed column")]
 }
-
-fn problem(rows: csv.Reader, message: Str) -> SheetError { SheetError { line: rows.line, message } }
 
 // The updated register, with a new code for each site that had none.
 pub fn render(designation: Designation, survey: Survey, register: Register) -> Text

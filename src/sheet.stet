@@ -1,20 +1,17 @@
 // Reads a survey from a CSV sheet that has a row for each square and a column for each style.
+// csv_checks.stet says how this differs from reading a register.
 import csv
+import ./csv_checks { SheetError, check_has_columns, problem, whole_number }
 import ./grid { Square }
 import ./project { Percent, Project, plain_name }
 import ./survey { Count, Refusal, Survey, Walked }
-
-pub data SheetError { line: Int, message: Text }
-
-pub SheetError is Shown {
-  fn text(self) -> Text { "line {@line}: {@message}" }
-}
 
 const fixed_columns: List<Text> = ["east", "north", "visibility", "walls"]
 const notes_column = "notes"
 
 pub fn read_survey(text: Str, project: Project) -> Survey {
   read_rows(text, project) catch csv.ParseError(e) {
+    // This is the line where reading stopped, which may be after the one where the row begins.
     fail SheetError { line: e.line, message: "{e.kind.message()}" }
   }
 }
@@ -24,13 +21,13 @@ fn read_rows(text: Str, project: Project) -> Survey {
   check_quotes(rows, rows.names)
   rows.rename_columns(plain_name)
   styles = project.styles.map(style => plain_name(style.name))
-  check_header(rows, styles)
+  check_survey_columns(rows, styles)
 
   var survey = Survey(project), listed = Set<Square>()
-  while next_row(edit rows) {
+  while next_checked_row(edit rows) {
     if rows.row.all(cell => cell.is_blank()) { continue }
 
-    square = Square { east: number(rows, "east"), north: number(rows, "north") }
+    square = Square { east: nonblank_number(rows, "east"), north: nonblank_number(rows, "north") }
     if not listed.add(square) { fail problem(rows, Refusal.repeated.message) }
 
     entry = read_walked(rows, square, styles) else continue
@@ -41,7 +38,7 @@ fn read_rows(text: Str, project: Project) -> Survey {
 }
 
 // An unknown column may be a misspelled style, whose sherds would be lost if it were skipped.
-fn check_header(rows: csv.Reader, styles: [Text]) {
+fn check_survey_columns(rows: csv.Reader, styles: [Text]) {
   if styles.first_where(name => fixed_columns.has(name) or name == notes_column) is some(name) {
     fail problem(rows, "the style \"{name}\" needs another name, since that column has its own use")
   }
@@ -51,12 +48,11 @@ fn check_header(rows: csv.Reader, styles: [Text]) {
     fail problem(rows, "the column \"{name}\" isn't one of the project's styles")
   }
 
-  if needed.first_where(name => not rows.names.has(name)) is some(name) {
-    fail problem(rows, "the column \"{name}\" is missing")
-  }
+  check_has_columns(rows, rows.names, needed)
 }
 
-fn next_row(edit rows: csv.Reader) -> Bool {
+// Moves to the next row and checks its quotation marks, or returns false if there's none.
+fn next_checked_row(edit rows: csv.Reader) -> Bool {
   has_row = rows.next() catch e {
     // A stray quotation mark may be why the row is malformed, so look at what was read of it.
     check_quotes(rows, rows.row)
@@ -89,30 +85,28 @@ fn may_hide_a_row(text: Str, column: Int) -> Bool {
 
 // Returns none for an unwalked square, whose visibility and counts are all blank.
 fn read_walked(rows: csv.Reader, square: Square, styles: [Text]) -> Walked? {
-  has_counts =
-    not cell(rows, "walls").is_empty() or styles.any(style => not cell(rows, style).is_empty())
-  if not has_counts and cell(rows, "visibility").is_empty() { return none }
+  has_counts = not trimmed_cell(rows, "walls").is_empty()
+    or styles.any(style => not trimmed_cell(rows, style).is_empty())
+  if not has_counts and trimmed_cell(rows, "visibility").is_empty() { return none }
 
-  visibility = Percent.of(number(rows, "visibility"))
+  visibility = Percent.of(nonblank_number(rows, "visibility"))
     else fail problem(rows, "\"visibility\" has to be from 0 to 100")
   walls = count(rows, "walls")
   Walked { square, visibility, walls, sherds: styles.map(style => count(rows, style)) }
 }
 
 fn count(rows: csv.Reader, column: Str) -> Count {
-  Count.of(number(rows, column))
+  Count.of(nonblank_number(rows, column))
     else fail problem(rows, "\"{column}\" has to be from 0 to a billion")
 }
 
 // A blank isn't read as 0, since it may mean that nobody counted.
-fn number(rows: csv.Reader, column: Str) -> Int {
-  text = cell(rows, column)
+fn nonblank_number(rows: csv.Reader, column: Str) -> Int {
+  text = trimmed_cell(rows, column)
   if text.is_empty() { fail problem(rows, "\"{column}\" is blank") }
-  text.to_int() else fail problem(rows, "\"{column}\" has to be a whole number")
+  whole_number(rows, column, text)
 }
 
-fn cell(rows: csv.Reader, column: Str) -> Str {
+fn trimmed_cell(rows: csv.Reader, column: Str) -> Str {
   (rows.get(column) else panic("the header has every column")).trim()
 }
-
-fn problem(rows: csv.Reader, message: Str) -> SheetError { SheetError { line: rows.line, message } }
