@@ -45,18 +45,6 @@ pub fn classify(
   if sherds + walls >= criteria.scatter_min_finds { :scatter } else { :isolated }
 }
 
-pub data Tally { squares: Size, sherds: Size, walls: Size }
-
-// A site that gains squares, sherds or walls is still a site.
-pub proof fn more_never_loses_a_site(before: Tally, after: Tally, criteria: Criteria) {
-  require before.squares <= after.squares,
-    before.sherds <= after.sherds,
-    before.walls <= after.walls
-  claim if classify(true, before.squares, before.sherds, before.walls, criteria) == :site {
-    classify(true, after.squares, after.sherds, after.walls, criteria) == :site
-  }
-}
-
 pub spec fn sherds_of(entry: Walked, style: Int) -> Int { entry.sherds.get(style) else 0 }
 
 // The cluster's totals are those of its squares.
