@@ -31,6 +31,13 @@ pub data Criteria {
   max_gap_squares: GapWidth,
 }
 
+// Whether a group of core squares with these totals is a site.
+pub fn is_enough_for_a_site(squares: Size, sherds: Size, walls: Size, criteria: Criteria) -> Bool {
+  has_enough_pottery = squares >= criteria.site_min_squares and sherds >= criteria.site_min_sherds
+  has_enough_walls = criteria.site_min_walls is some(needed) and walls >= needed
+  has_enough_pottery or has_enough_walls
+}
+
 // If periods could overlap, a style could lie within two of them and confirm both.
 pub type Periods = List<Period>
   where are_separate(it), "periods can't overlap",
