@@ -5,6 +5,7 @@ import ./cluster {
 }
 import ./joining { are_apart, is_in_one_piece, repeats_no_square }
 import ./links { Link, are_in_order, find_links, show_every_chain, shows_only_chains }
+import ./membership { share_no_square }
 import ./survey { Survey, Walked, counts_as_core }
 
 part proofs/designation, proofs/growth
@@ -18,7 +19,7 @@ pub data Designation {
 pub fn designate(survey: Survey) -> Designation {
   // The clusters hold each record that has finds once, just as it was recorded, and nothing else.
   claim is_permutation(members(result.clusters), with_finds(survey))
-  claim cluster.share_no_square(result.clusters)
+  claim share_no_square(result.clusters)
   claim keep_every_find(result.clusters, survey)
   claim are_fully_joined(result.clusters, survey)
   claim every found in result.clusters { is_sound(found, survey) }
@@ -51,7 +52,7 @@ fn clusters_of_kind(survey: Survey, is_core: Bool) -> List<Cluster> {
       == if is_of_kind { survey.walked.values().count_of(entry) } else { 0 }
   }
 
-  claim cluster.share_no_square(result) and are_fully_joined(result, survey)
+  claim share_no_square(result) and are_fully_joined(result, survey)
   claim every found in result { found.is_core == is_core and is_sound(found, survey) }
 
   project = survey.project

@@ -2,9 +2,10 @@
 //
 // A cluster that touches several sites is in no halo. In each of theirs, its sherds would be
 // counted more than once, and nothing says which one they belong to.
-import ./cluster { Cluster, are_holders, find_holders, share_no_square }
+import ./cluster { Cluster }
 import ./dating { Pottery }
 import ./grid { Neighbors, Square, touches }
+import ./membership { are_holders, find_holders, share_no_square }
 import ./project { Project }
 
 pub data Halo {

@@ -3,8 +3,9 @@
 // Sites would be joined if a chain of such squares between them turned out to be core. A chain may
 // also pass through core clusters that aren't sites, and those add nothing to its length. It never
 // passes through a third site, which has links of its own.
-import ./cluster { Cluster, is_unknown_edge, share_no_square }
+import ./cluster { Cluster, is_unknown_edge }
 import ./grid { Square, touches }
+import ./membership { share_no_square }
 import ./survey { Survey, is_unknown }
 
 part proofs/search, proofs/chains, proofs/pairing

@@ -1,6 +1,7 @@
 // The permanent codes that a project has issued. Each is tied to one square, its datum.
-import ./cluster { Cluster, holds }
+import ./cluster { Cluster }
 import ./grid { Square }
+import ./membership { holds }
 import ./survey { Walked }
 
 const max_code = 999_999_999

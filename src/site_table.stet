@@ -1,9 +1,10 @@
 // The table of sites: what lies at each code's datum today.
-import ./cluster { Class, Cluster, are_holders, find_holders, holds, share_no_square }
+import ./cluster { Class, Cluster }
 import ./dating { Status }
 import ./designation { Designation }
 import ./grid { Square }
 import ./links { Link }
+import ./membership { are_holders, find_holders, holds, share_no_square }
 import ./project { Project }
 import ./register {
   Code, OutOfCodes, Register, Registered, are_codes_of, has_every_site, is_code_of,
