@@ -4,7 +4,7 @@ import ./doubts { count_firm_sites, doubtful_among, is_count_of_firm_sites, list
 import ./grid { Square, touches }
 import ./joining { is_in_one_piece, repeats_no_square }
 import ./project { Criteria, Project, is_enough_for_a_site }
-import ./survey { Survey, Walked, is_unknown }
+import ./survey { Survey, Walked, counts_as_unresolved }
 
 pub table Class | label: Str {
   site          | "site"
@@ -111,9 +111,9 @@ pub spec fn borders(squares: [Walked], square: Square, survey: Survey) -> Bool {
   }
 }
 
-pub spec fn is_unknown_edge(edge: [Square], squares: [Walked], survey: Survey) -> Bool {
+pub spec fn is_unresolved_edge(edge: [Square], squares: [Walked], survey: Survey) -> Bool {
   every square: Square {
-    edge.has(square) == (is_unknown(survey, square) and borders(squares, square, survey))
+    edge.has(square) == (counts_as_unresolved(survey, square) and borders(squares, square, survey))
   }
 }
 
@@ -133,7 +133,7 @@ pub fn Cluster.new(take squares: List<Walked>, is_core: Bool, survey: Survey) ->
   claim is_classed_by(result, survey.project.criteria)
   claim lists_each_period(result.periods, result.pottery, survey.project)
   claim confirms_with_cause(result.periods, result.pottery, survey.project)
-  claim is_unknown_edge(result.unresolved, result.squares, survey)
+  claim is_unresolved_edge(result.unresolved, result.squares, survey)
   claim if is_in_one_piece(result.squares, survey.project.criteria.neighbors)
       and repeats_no_square(result.squares) {
     shows_its_doubts(result, survey.project)
@@ -181,12 +181,13 @@ fn supported_periods(pottery: [Pottery], project: Project) -> List<PeriodSupport
 }
 
 fn unresolved_around(squares: [Walked], survey: Survey) -> List<Square> {
-  claim is_unknown_edge(result, squares, survey)
+  claim is_unresolved_edge(result, squares, survey)
 
   var found = Set<Square>()
   for done, entry in squares {
     invariant every square: Square {
-      found.has(square) == (is_unknown(survey, square) and borders(squares[..done], square, survey))
+      found.has(square)
+        == (counts_as_unresolved(survey, square) and borders(squares[..done], square, survey))
     }
 
     nearby = entry.square.neighbors(survey.project.criteria.neighbors) + [entry.square]

@@ -1,6 +1,6 @@
 // The library's answer: a survey's clusters, and the unwalked ground that could join its sites.
 import ./cluster {
-  Cluster, adds_up, confirms_with_cause, is_classed_by, is_unknown_edge, lists_each_period,
+  Cluster, adds_up, confirms_with_cause, is_classed_by, is_unresolved_edge, lists_each_period,
   sherds_of, shows_its_doubts,
 }
 import ./joining { are_apart, is_in_one_piece, repeats_no_square }
@@ -107,7 +107,7 @@ pub spec fn is_sound(found: Cluster, survey: Survey) -> Bool {
     and is_classed_by(found, project.criteria)
     and lists_each_period(found.periods, found.pottery, project)
     and confirms_with_cause(found.periods, found.pottery, project)
-    and is_unknown_edge(found.unresolved, found.squares, survey)
+    and is_unresolved_edge(found.unresolved, found.squares, survey)
     and shows_its_doubts(found, project)
 }
 

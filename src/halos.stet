@@ -32,7 +32,7 @@ pub fn find_halos(clusters: [Cluster], project: Project) -> Map<Size, Halo> {
     halo.members.size > 0 and sums_its_members(halo, clusters, project)
   }
 
-  claim every _, halo in result { has_its_members_gaps(halo, clusters) }
+  claim every _, halo in result { lists_its_members_unresolved(halo, clusters) }
 
   // No cluster is counted twice, in one halo or in two.
   claim every _, halo in result { is_rising(halo.members) }
@@ -115,7 +115,7 @@ fn sites_beside(
 
 fn Halo.new(members: [Size], clusters: [Cluster], project: Project) -> Halo {
   claim result.members == members and sums_its_members(result, clusters, project)
-  claim has_its_members_gaps(result, clusters)
+  claim lists_its_members_unresolved(result, clusters)
 
   squares = members.flat_map(at => clusters[at].squares.map(entry => entry.square))
   pottery = List.filled_by(project.styles.size, style => Pottery {
@@ -209,7 +209,7 @@ pub spec fn sums_its_members(halo: Halo, clusters: [Cluster], project: Project) 
     }
 }
 
-pub spec fn has_its_members_gaps(halo: Halo, clusters: [Cluster]) -> Bool {
+pub spec fn lists_its_members_unresolved(halo: Halo, clusters: [Cluster]) -> Bool {
   every square: Square {
     halo.unresolved.has(square)
       == any at in halo.members { at < clusters.size and clusters[at].unresolved.has(square) }

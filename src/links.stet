@@ -3,10 +3,10 @@
 // Sites would be joined if a chain of such squares between them turned out to be core. A chain may
 // also pass through core clusters that aren't sites, and those add nothing to its length. It never
 // passes through a third site, which has links of its own.
-import ./cluster { Cluster, is_unknown_edge }
+import ./cluster { Cluster, is_unresolved_edge }
 import ./grid { Square, touches }
 import ./membership { share_no_square }
-import ./survey { Survey, is_unknown }
+import ./survey { Survey, counts_as_unresolved }
 
 part proofs/search, proofs/chains, proofs/pairing
 
@@ -180,7 +180,7 @@ fn chain_lengths(
   crossable: Map<Square, Size>,
   survey: Survey,
 ) -> Map<Square, Int> {
-  proved require is_unknown_edge(site.unresolved, site.squares, survey)
+  proved require is_unresolved_edge(site.unresolved, site.squares, survey)
   proved require have_true_edges(clusters, survey), is_index_of(crossable, clusters, clusters.size)
   claim has_shortest(result, survey.project.criteria.max_gap_squares, site, clusters, survey)
 
@@ -215,7 +215,7 @@ fn steps_from(
   crossable: Map<Square, Size>,
   survey: Survey,
 ) -> List<Square> {
-  proved require every square in frontier { is_unknown(survey, square) }
+  proved require every square in frontier { counts_as_unresolved(survey, square) }
   proved require have_true_edges(clusters, survey), is_index_of(crossable, clusters, clusters.size)
   claim are_steps(frontier, result, clusters, survey)
   claim has_each_step(frontier, result, old crossed, clusters, survey)
@@ -233,7 +233,7 @@ fn steps_from(
       invariant has_each_step(frontier[..done], next, old crossed, clusters, survey)
       invariant has_each_crossing(crossed, next, old crossed, clusters)
       invariant every seen in neighbors[..at] {
-        if is_unknown(survey, seen) {
+        if counts_as_unresolved(survey, seen) {
           next.has(seen)
         } else if crossable.get(seen) is some(index) {
           crossed.has(index)
@@ -277,8 +277,8 @@ pub spec fn is_step(from: Square, to: Square, clusters: [Cluster], survey: Surve
     is_crossable(cluster) and cluster.unresolved.has(from) and cluster.unresolved.has(to)
   }
 
-  is_unknown(survey, from)
-    and is_unknown(survey, to)
+  counts_as_unresolved(survey, from)
+    and counts_as_unresolved(survey, to)
     and (touches(from, to, survey.project.criteria.neighbors) or is_bridged)
 }
 
@@ -376,12 +376,13 @@ pub spec fn are_in_order(links: [Link]) -> Bool {
   }
 }
 
-// Each cluster lists the unknown squares around it, and none of a core cluster's own are unknown.
+// Each cluster lists the unresolved squares around it, and none of a core cluster's own are
+// unresolved.
 pub spec fn have_true_edges(clusters: [Cluster], survey: Survey) -> Bool {
   every cluster in clusters {
-    is_unknown_edge(cluster.unresolved, cluster.squares, survey)
+    is_unresolved_edge(cluster.unresolved, cluster.squares, survey)
       and every entry in cluster.squares {
-        not (cluster.is_core and is_unknown(survey, entry.square))
+        not (cluster.is_core and counts_as_unresolved(survey, entry.square))
       }
   }
 }

@@ -71,7 +71,7 @@ table kind_of(ground: Ground) -> Kind {
   else               => :nothing
 }
 
-fn Valley.is_unknown(self, square: Square) -> Bool {
+fn Valley.is_unresolved(self, square: Square) -> Bool {
   @ground_at(square) is :unwalked | :unplanned | :overgrown | :glimpsed
 }
 
@@ -155,7 +155,7 @@ fn Valley.expected_cluster(self, squares: [Square], kind: Kind) -> Expected {
 
   if wide > 0 { periods.push("late possible 0 {wide}") }
 
-  unresolved = region.filter(square => @is_unknown(square) and @is_near(square, squares))
+  unresolved = region.filter(square => @is_unresolved(square) and @is_near(square, squares))
   doubtful = squares.filter(square => @ground_at(square) == :lucky)
   pieces = @pieces(squares.filter(square => is_site and not doubtful.has(square)))
   Expected {
@@ -169,13 +169,14 @@ fn Valley.expected_cluster(self, squares: [Square], kind: Kind) -> Expected {
   }
 }
 
-// For each square, the fewest unknown squares that would have to be core for the site to reach it.
+// For each square, the fewest unresolved squares that would have to be core for the site to reach
+// it.
 fn Valley.steps_from(self, site: Expected, clusters: [Expected]) -> Map<Square, Int> {
   others = clusters.filter(each => each.class != :site).flat_map(each => each.squares)
   crossable = others.filter(square => kind_of(@ground_at(square)) == :core)
   var steps = Map<Square, Int>(), reached = site.squares
   for step in 1..=@rules.max_gap_squares {
-    added = region.filter(square => @is_unknown(square) and @is_near(square, reached))
+    added = region.filter(square => @is_unresolved(square) and @is_near(square, reached))
     for square in added { _ = steps.get_or_insert(square, step) }
     reached = @spread(reached + added, crossable)
   }
@@ -252,7 +253,7 @@ test "halos match the model" (seed: u64, neighbors: Neighbors) {
     expect halo.pottery.map(lot => Int(lot.sherds))
       == [ground.sum(each => each.fine), ground.sum(each => each.wide)]
     expect halo.unresolved
-      == region.filter(square => sample.is_unknown(square) and sample.is_near(square, squares))
+      == region.filter(square => sample.is_unresolved(square) and sample.is_near(square, squares))
   }
 }
 
@@ -264,15 +265,15 @@ test "the order of the records doesn't matter" (seed: u64, neighbors: Neighbors,
     == designate(survey_of(sample.entries(), sample.rules))
 }
 
-// The crew goes back to two unknown squares, and finds a wall in each.
+// The crew goes back to two unresolved squares, and finds a wall in each.
 test "going back never loses a site, or joins two without warning" (
   seed: u64,
   neighbors: Neighbors,
 ) {
   sample = valley(seed, neighbors, 2)
   before = designate(survey_of(sample.entries(), sample.rules))
-  unknown = region.filter(
-    square => sample.is_unknown(square)
+  unresolved = region.filter(
+    square => sample.is_unresolved(square)
       and sample.is_near(
         square,
         before.clusters.flat_map(found => found.squares.map(entry => entry.square)),
@@ -280,7 +281,7 @@ test "going back never loses a site, or joins two without warning" (
   )
   var rng = random.new(seed)
   for _ in 0..10 {
-    var visited = copy unknown
+    var visited = copy unresolved
     rng.shuffle(edit visited)
     visited.truncate(2)
     kept = sample.entries().filter(entry => not visited.has(entry.square))

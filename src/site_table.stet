@@ -9,7 +9,7 @@ import ./project { Project }
 import ./register {
   Code, OutOfCodes, Register, Registered, are_codes_of, has_every_site, is_code_of,
 }
-import ./survey { Survey, is_unknown }
+import ./survey { Survey, counts_as_unresolved }
 
 part proofs/site_rows
 
@@ -192,7 +192,7 @@ pub spec fn is_true_row(row: Row, register: Register, found: Designation, survey
   datum = row.registered.datum
   at = row.cluster
     else return (every cluster in found.clusters { not holds(cluster, datum) })
-      and row.standing == :outside(unknown_or(:empty, datum, survey))
+      and row.standing == :outside(unresolved_or(:empty, datum, survey))
 
   holder = found.clusters.get(at) else return false
   holds(holder, datum) and match row.standing {
@@ -202,14 +202,14 @@ pub spec fn is_true_row(row: Row, register: Register, found: Designation, survey
     :merged_into(code) => code < row.code and is_code_of(code, holder, register)
     :outside(ground) => match holder.class {
       :site => false
-      :scatter => ground == unknown_or(:scatter, datum, survey)
-      :isolated => ground == unknown_or(:isolated, datum, survey)
+      :scatter => ground == unresolved_or(:scatter, datum, survey)
+      :isolated => ground == unresolved_or(:isolated, datum, survey)
     }
   }
 }
 
-pub spec fn unknown_or(seen: Ground, datum: Square, survey: Survey) -> Ground {
-  if not is_unknown(survey, datum) { return seen }
+pub spec fn unresolved_or(seen: Ground, datum: Square, survey: Survey) -> Ground {
+  if not counts_as_unresolved(survey, datum) { return seen }
   if survey.walked.has(datum) { :obscured } else { :unwalked }
 }
 

@@ -143,9 +143,10 @@ pub fn Walked.is_doubtful(self, project: Project) -> Bool {
   @walls == 0 and falls_short and @is_core(project)
 }
 
-// Whether walking this square could still show that it's core: nobody has, or they saw too little.
+// A square is unresolved if walking it could still show that it's core. Either nobody has, so it's
+// unwalked, or they saw too little, so it's obscured.
 pub fn Survey.is_unresolved(self, square: Square) -> Bool {
-  claim result == is_unknown(self, square)
+  claim result == counts_as_unresolved(self, square)
   claim if not @walked.has(square) { result }
   claim if @walked.get(square) is some(entry) and entry.visibility == 0 and entry.walls == 0 {
     result
@@ -156,7 +157,7 @@ pub fn Survey.is_unresolved(self, square: Square) -> Bool {
   is_obscured and not entry.is_core(@project)
 }
 
-pub spec fn is_unknown(survey: Survey, square: Square) -> Bool {
+pub spec fn counts_as_unresolved(survey: Survey, square: Square) -> Bool {
   entry = survey.walked.get(square) else return true
   not counts_as_core(entry, survey.project)
     and entry.visibility < max(survey.project.criteria.min_visibility, 1)

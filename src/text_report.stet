@@ -68,9 +68,9 @@ fn halo_rows(halo: Halo, survey: Survey) -> List<(Text, Text)> {
     ("Halo", labels(halo.squares)),
     ("In halo", sherd_counts(halo.pottery)),
   ]
-  gaps = unresolved_rows(halo.unresolved, survey)
+  unresolved = unresolved_rows(halo.unresolved, survey)
     .map(((kind, listed)) => "{kind.lower_ascii()} {listed}")
-  if not gaps.is_empty() { rows.push(("Halo gaps", gaps.join("; "))) }
+  if not unresolved.is_empty() { rows.push(("Halo gaps", unresolved.join("; "))) }
   rows
 }
 

@@ -184,7 +184,7 @@ test "halos only add their rows to sites, and take away their own clusters' sect
   })
 }
 
-test "halos hide no site, and no unknown ground beside one" (seed: u64) {
+test "halos hide no site, and no unresolved ground beside one" (seed: u64) {
   survey = some_survey(seed)
   found = designate(survey)
   sections = read_sections(render(found, survey, with_halos: true))
@@ -198,13 +198,13 @@ test "halos hide no site, and no unknown ground beside one" (seed: u64) {
 }
 
 // The squares that a section calls "Unwalked" or "Obscured", in their own row or among its halo's.
-fn Section.unknown_ground(self, kind: Str) -> List<Square> {
-  gaps = @values("Halo gaps").flat_map(row => row.split(';').map(part => Text(part.trim())))
-  listed = gaps.filter_map(part => part.strip_prefix(kind.lower_ascii())).join(" ")
+fn Section.unresolved(self, kind: Str) -> List<Square> {
+  parts = @values("Halo gaps").flat_map(row => row.split(';').map(part => Text(part.trim())))
+  listed = parts.filter_map(part => part.strip_prefix(kind.lower_ascii())).join(" ")
   @squares(kind) + numbers_in(listed).chunks(2).map(pair => at(pair[0], pair[1]))
 }
 
-test "with halos, a section has all the unknown ground of the sections that it stands for" (
+test "with halos, a section has all the unresolved ground of the sections that it stands for" (
   seed: u64,
 ) {
   survey = some_survey(seed)
@@ -212,15 +212,15 @@ test "with halos, a section has all the unknown ground of the sections that it s
   plain = read_sections(render(found, survey))
   sections = read_sections(render(found, survey, with_halos: true))
   for kind in ["Unwalked", "Obscured"] {
-    expect Set.of(sections.flat_map(shown => shown.unknown_ground(kind)))
+    expect Set.of(sections.flat_map(shown => shown.unresolved(kind)))
       == Set.of(plain.flat_map(shown => shown.squares(kind)))
 
     for shown in sections {
       halo = shown.squares("Halo")
       members = plain.filter(other => other.squares("Squares").any(square => halo.has(square)))
-      gaps = Set.of(members.flat_map(member => member.squares(kind))).keys()
-      expect shown.unknown_ground(kind)
-        == shown.squares(kind) + gaps.sorted_by(square => (square.north, square.east))
+      theirs = Set.of(members.flat_map(member => member.squares(kind))).keys()
+      expect shown.unresolved(kind)
+        == shown.squares(kind) + theirs.sorted_by(square => (square.north, square.east))
     }
   }
 }

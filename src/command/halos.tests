@@ -243,7 +243,7 @@ test "--halos lists the unwalked ground that a halo runs into" with scenarios {
   expect run_designate("--halos", squares: squares) == printed(stdout)
 }
 
-test "a halo's gaps include its own obscured squares" with scenarios {
+test "the Halo gaps row includes the halo's own obscured squares" with scenarios {
   squares = sheet_of(
     ["0,0,90,2,0,0,0,0,0", "1,0,90,0,0,0,0,0,2", "2,0,15,0,0,0,0,0,1", "3,1,0,0,0,0,0,0,0"],
     empty: "-1,-1 0,-1 1,-1 2,-1 3,-1 -1,0 3,0 -1,1 0,1 1,1 2,1",
@@ -266,7 +266,8 @@ test "a halo's gaps include its own obscured squares" with scenarios {
   expect run_designate("--halos", squares: squares) == printed(stdout)
 }
 
-test "a halo's gaps come from all its clusters, even if the site lists them too" with scenarios {
+test "the Halo gaps row has all its clusters' squares, even if the site lists them too"
+    with scenarios {
   squares = sheet_of(
     ["2,-1,10,0,0,0,0,0,0", "-1,0,90,0,0,0,0,0,1", "0,0,90,2,0,0,0,0,0", "1,0,90,0,0,0,0,0,6"],
     empty: "-2,-1 -1,-1 0,-1 1,-1 2,0 -2,1 -1,1 1,1 2,1",
@@ -290,7 +291,7 @@ test "a halo's gaps come from all its clusters, even if the site lists them too"
   expect run_designate("--halos", squares: squares) == printed(stdout)
 }
 
-test "a halo's gaps go by the project's neighbors, with a register too" with scenarios {
+test "the Halo gaps row goes by the project's neighbors, with a register too" with scenarios {
   squares = sheet_of(
     ["0,0,90,2,0,0,0,0,0", "1,0,90,0,0,0,0,0,1", "2,0,90,0,0,0,0,0,2"],
     empty: "0,-1 1,-1 2,-1 -1,0 -1,1 0,1 1,1",
@@ -315,7 +316,8 @@ test "a halo's gaps go by the project's neighbors, with a register too" with sce
     == printed(stdout)
 }
 
-test "a halo with no gaps has no row for them, and doesn't take a shared cluster's" with scenarios {
+test "a halo with nothing unresolved has no row for it, and doesn't take a shared cluster's"
+    with scenarios {
   squares = sheet_of(
     ["-1,0,90,0,0,0,0,0,1", "0,0,90,2,0,0,0,0,0", "1,0,90,0,0,0,0,0,8", "2,0,90,2,0,0,0,0,0"],
     empty: "-2,-1 -1,-1 0,-1 1,-1 2,-1 3,-1 -2,0 3,0 -2,1 -1,1 0,1 1,1 3,1",

@@ -135,7 +135,8 @@ proof fn crossing_is_a_step(
   survey: Survey,
 ) {
   require have_true_edges(clusters, survey), is_index_of(crossable, clusters, clusters.size)
-  require is_unknown(survey, from), touches(from, neighbor, survey.project.criteria.neighbors)
+  require counts_as_unresolved(survey, from),
+    touches(from, neighbor, survey.project.criteria.neighbors)
   require crossable.get(neighbor) == index
   claim index < clusters.size
     and every to in clusters[index].unresolved { is_step(from, to, clusters, survey) }
@@ -155,9 +156,9 @@ proof fn steps_are_by_neighbors(
 
   claim every to: Square {
     if is_step(from, to, clusters, survey) {
-      is_unknown(survey, to)
+      counts_as_unresolved(survey, to)
         and (neighbors.has(to) or any neighbor in neighbors {
-          not is_unknown(survey, neighbor)
+          not counts_as_unresolved(survey, neighbor)
             and crossable.get(neighbor) is some(index)
             and index < clusters.size
             and clusters[index].unresolved.has(to)
@@ -168,7 +169,7 @@ proof fn steps_are_by_neighbors(
   prove every index, cluster in clusters {
     if is_crossable(cluster) and cluster.unresolved.has(from) {
       any neighbor in neighbors {
-        not is_unknown(survey, neighbor) and crossable.get(neighbor) == index
+        not counts_as_unresolved(survey, neighbor) and crossable.get(neighbor) == index
       }
     }
   }
@@ -197,7 +198,7 @@ proof fn search_advances(
 
   require is_extended(before, next, length + 1, after, added)
   claim every square in added {
-    is_unknown(survey, square) and leads_to(site, square, length + 1, clusters, survey)
+    counts_as_unresolved(survey, square) and leads_to(site, square, length + 1, clusters, survey)
   }
 
   claim is_explored(after, added, clusters, survey)
