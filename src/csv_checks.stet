@@ -27,7 +27,8 @@ pub fn check_has_columns(rows: csv.Reader, header: [Text], needed: [Text]) {
   }
 }
 
-// `text` is the current row's cell in this column, without the spaces around it.
-pub fn whole_number(rows: csv.Reader, column: Str, text: Str) -> Int {
+// `text` is the current row's cell in this column, without the spaces around it. This is inline
+// because it runs for every cell of a survey.
+pub inline fn whole_number(rows: csv.Reader, column: Str, text: Str) -> Int {
   text.to_int() else fail problem(rows, "\"{column}\" has to be a whole number")
 }
