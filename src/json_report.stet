@@ -7,7 +7,7 @@ import ./grid { Square }
 import ./links { Link }
 import ./project { Project }
 import ./register { Code, Register, code_label, is_code_of }
-import ./survey { Survey, Walked, is_density_of }
+import ./survey { Survey, UnresolvedKind, Walked, is_density_of, unresolved_kind }
 
 data Report is Json { clusters: List<ClusterView>, links: List<LinkView> }
 
@@ -40,8 +40,7 @@ data SquareView {
 SquareView is Json { writes_null = true }
 
 data LinkView { sites: List<Int>, fewest_squares: Int, squares: List<UnresolvedView> }
-data UnresolvedView { east: Int, north: Int, reason: Reason }
-type Reason = unwalked | obscured
+data UnresolvedView { east: Int, north: Int, reason: UnresolvedKind }
 
 pub fn render(designation: Designation, survey: Survey, register: Register? = none) -> Text {
   // Whoever reads this JSON gets the designation, with nothing changed, added or left out.
@@ -132,8 +131,7 @@ fn link_view(link: Link, survey: Survey) -> LinkView {
 }
 
 fn unresolved_view(square: Square, survey: Survey) -> UnresolvedView {
-  reason: Reason = if survey.walked.has(square) { :obscured } else { :unwalked }
-  UnresolvedView { east: square.east, north: square.north, reason }
+  UnresolvedView { east: square.east, north: square.north, reason: unresolved_kind(square, survey) }
 }
 
 spec fn shows_all(report: Report, designation: Designation, survey: Survey) -> Bool {

@@ -9,7 +9,7 @@ import ./project { Project }
 import ./register {
   Code, OutOfCodes, Register, Registered, are_codes_of, has_every_site, is_code_of,
 }
-import ./survey { Survey, counts_as_unresolved }
+import ./survey { Survey, counts_as_unresolved, unresolved_kind }
 
 part proofs/site_rows
 
@@ -150,8 +150,13 @@ fn period_names(site: Cluster, status: Status) -> List<Text> {
 
 // `class` is that of the cluster that holds the datum, if any does.
 fn ground_at(datum: Square, class: Class?, survey: Survey) -> Ground {
-  if not survey.walked.has(datum) { return :unwalked }
-  if survey.is_unresolved(datum) { return :obscured }
+  if survey.is_unresolved(datum) {
+    return match unresolved_kind(datum, survey) {
+      :unwalked => :unwalked
+      :obscured => :obscured
+    }
+  }
+
   if class == :scatter { return :scatter }
   if class == :isolated { :isolated } else { :empty }
 }

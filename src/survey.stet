@@ -162,3 +162,13 @@ pub spec fn counts_as_unresolved(survey: Survey, square: Square) -> Bool {
   not counts_as_core(entry, survey.project)
     and entry.visibility < max(survey.project.criteria.min_visibility, 1)
 }
+
+pub table UnresolvedKind | label: Str | heading: Str {
+  unwalked               | "unwalked" | "Unwalked"
+  obscured               | "obscured" | "Obscured"
+}
+
+// The kind of a square that's already known to be unresolved.
+pub fn unresolved_kind(square: Square, survey: Survey) -> UnresolvedKind {
+  if survey.walked.has(square) { :obscured } else { :unwalked }
+}

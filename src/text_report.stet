@@ -7,7 +7,7 @@ import ./grid { Square }
 import ./halos { Halo, find_halos }
 import ./links { Link }
 import ./register { Code, Register, code_label }
-import ./survey { Survey }
+import ./survey { Survey, UnresolvedKind, unresolved_kind }
 
 pub fn render(
   designation: Designation,
@@ -68,8 +68,8 @@ fn halo_rows(halo: Halo, survey: Survey) -> List<(Text, Text)> {
     ("Halo", labels(halo.squares)),
     ("In halo", sherd_counts(halo.pottery)),
   ]
-  unresolved = unresolved_rows(halo.unresolved, survey)
-    .map(((kind, listed)) => "{kind.lower_ascii()} {listed}")
+  unresolved = group_by_kind(halo.unresolved, survey)
+    .map(((kind, squares)) => "{kind.label} {labels(squares)}")
   if not unresolved.is_empty() { rows.push(("Halo gaps", unresolved.join("; "))) }
   rows
 }
@@ -117,13 +117,16 @@ fn link_title(link: Link, codes: [Code?]) -> Text {
   "Sites {sites} could be joined by as few as {fewest}"
 }
 
-fn unresolved_rows(squares: [Square], survey: Survey) -> List<(Text, Text)> {
-  var rows: List<(Text, Text)> = [
-    ("Unwalked", labels(squares.filter(square => not survey.walked.has(square)))),
-    ("Obscured", labels(squares.filter(square => survey.walked.has(square)))),
-  ]
-  rows.retain(((_, listed)) => not listed.is_empty())
-  rows
+fn unresolved_rows(unresolved: [Square], survey: Survey) -> List<(Text, Text)> {
+  group_by_kind(unresolved, survey).map(((kind, squares)) => (Text(kind.heading), labels(squares)))
+}
+
+// Leaves out a kind that has no squares.
+fn group_by_kind(unresolved: [Square], survey: Survey) -> List<(UnresolvedKind, List<Square>)> {
+  var groups = UnresolvedKind.all.map(kind => (kind, List<Square>()))
+  for square in unresolved { groups[Int(unresolved_kind(square, survey))].1.push(square) }
+  groups.retain(((_, squares)) => not squares.is_empty())
+  groups
 }
 
 fn labels(squares: [Square]) -> Text { squares.map(square => square.label()).join(" ") }
