@@ -1,5 +1,5 @@
 #!/usr/bin/env python3
-"""Interrupts the routine before each of its commands, in each of several ways.
+"""Interrupts daily.sh before each of its commands, with a second run, a signal or an edit.
 
 Whatever happens, a code that anyone could have read stays with its ground, and README.md's advice
 gets the routine going again.
@@ -10,7 +10,7 @@ import re
 import shutil
 import signal
 
-from survey_folder import NO_CODES, A, B, Folder, datums_in
+from daily_folder import NO_CODES, A, B, Folder, datums_in
 
 OLD = (0, 5)
 

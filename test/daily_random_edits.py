@@ -1,5 +1,5 @@
 #!/usr/bin/env python3
-"""Draws seasons of daily runs, in which anything may happen to the register and the clock.
+"""Runs daily.sh day after day, with random changes to the register and the clock in between.
 
 The crew writes each code on its bags as soon as it's issued. A run has to succeed just when the
 register agrees with the bags, and to name each code that doesn't.
@@ -8,7 +8,7 @@ import csv
 import random
 import re
 
-from survey_folder import Folder, datums_in, rows_in
+from daily_folder import Folder, datums_in, rows_in
 
 NAMES = ["", "Cerro", 'Huaca "alta", 2', "S1,9,0", ",0,0,unwalked,,,", "Chimú \\", "\0\t"]
 

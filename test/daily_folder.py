@@ -1,4 +1,4 @@
-"""A survey's folder, in which the other scripts run daily.sh with the built program, $PROGRAM."""
+"""A survey's folder, in which the daily_*.py scripts run daily.sh with the built program, $PROGRAM."""
 import contextlib
 import csv
 import os

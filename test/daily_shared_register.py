@@ -1,9 +1,12 @@
 #!/usr/bin/env python3
-"""Tries each way for two folders to share a register. No code may go to two sites."""
+"""Tries daily.sh on folders that share a register by a symbolic or a hard link.
+
+No code may go to two sites.
+"""
 import itertools
 import os
 
-from survey_folder import A, B, Folder
+from daily_folder import A, B, Folder
 
 
 def by_a_relative_link(target, name):

@@ -2,7 +2,7 @@
 """Tries daily.sh on the slips that a crew could make."""
 import subprocess
 
-from survey_folder import NO_CODES, A, B, Folder, datums_in
+from daily_folder import NO_CODES, A, B, Folder, datums_in
 
 # Folders that were kept this way are still in use. Its copies are of the register before each run.
 OLDER_ROUTINE = """
