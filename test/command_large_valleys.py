@@ -7,6 +7,8 @@ import random
 import re
 import subprocess
 
+from runner import run_tests
+
 PROJECT = pathlib.Path(__file__).parent.parent / "example" / "project.json"
 STYLES = [style["name"] for style in json.loads(PROJECT.read_text("utf-8"))["styles"]]
 
@@ -19,7 +21,7 @@ def designate(rows, *options):
     return subprocess.run(command, check=True, stdout=subprocess.PIPE, encoding="utf-8").stdout
 
 
-def patchy_valley():
+def test_patchy_valley():
     """100 km² in 20 m squares, a fifth of them unwalked."""
     rng = random.Random(1)
     rows = []
@@ -46,7 +48,7 @@ def patchy_valley():
     assert report["links"]
 
 
-def one_huge_site():
+def test_one_huge_site():
     """Every square has the most sherds that it may, and the least visibility."""
     rows = [(east, north, 1, 0, 10**9, 0, 0, 0, 0) for north in range(500) for east in range(500)]
     assert designate(rows).startswith(
@@ -54,7 +56,7 @@ def one_huge_site():
     )
 
 
-def one_doubtful_site():
+def test_one_doubtful_site():
     """Ruins that are held together only by single sherds on barely seen ground."""
     rows = [
         (east, north, 5, 0 if east % 2 or north % 2 else 2, 0, 0, 0, 0, 1)
@@ -66,7 +68,7 @@ def one_doubtful_site():
     assert site["sites_without_doubtful"] == 250 * 250
 
 
-def a_register_of_many_sites():
+def test_a_register_of_many_sites():
     """Ruins that are a square apart, of which the northern half are registered first."""
     rows = [(east, north, 90, 2, 0, 0, 0, 0, 0) for north in range(0, 500, 2) for east in range(0, 500, 2)]
     south, north = rows[: len(rows) // 2], rows[len(rows) // 2 :]
@@ -99,15 +101,11 @@ def halos_of(is_ruin):
     return re.findall(r"^  In halo +(.*)", report, re.MULTILINE)
 
 
-def large_halos():
+def test_large_halos():
     """One huge halo, a halo of 62,500 clusters, and a cluster that touches 62,500 sites."""
     assert halos_of(lambda east, north: east == north == 0) == ["249999 (plain 249999)"]
     assert halos_of(lambda east, north: east % 2 or north % 2) == ["62500 (plain 62500)"]
     assert halos_of(lambda east, north: east % 2 and north % 2) == []
 
 
-patchy_valley()
-one_huge_site()
-one_doubtful_site()
-a_register_of_many_sites()
-large_halos()
+run_tests(globals())

@@ -11,6 +11,7 @@ import shutil
 import signal
 
 from daily_folder import NO_CODES, A, B, Folder, datums_in
+from runner import run_tests
 
 OLD = (0, 5)
 
@@ -92,6 +93,26 @@ def interrupt(how, steps):
     return True
 
 
-for how in another_run, a_kill, a_request_to_stop, being_taken_for_dead, a_stale_spreadsheet:
-    last = next(steps for steps in itertools.count() if not interrupt(how, steps))
-    assert last > 10, "the run's commands weren't held"
+def test_no_interruption_moves_a_code():
+    for how in another_run, a_kill, a_request_to_stop, being_taken_for_dead, a_stale_spreadsheet:
+        last = next(steps for steps in itertools.count() if not interrupt(how, steps))
+        assert last > 10, "the run's commands weren't held"
+
+
+def test_a_second_run_is_refused_while_the_first_is_under_way():
+    folder = Folder(A)
+    with open(folder.sheet, "a") as sheet:
+        sheet.writelines(f"{east},{north},90,0,0,0,0,0,1\n" for east in range(500) for north in range(10, 510))
+
+    with folder.held_run() as first:
+        while not first.next.startswith("mv"):
+            first.step()
+        folder.walk(B)
+        assert "Another run is under way" in folder.refuses()
+        assert first.finish() == 0
+
+    assert datums_in(folder.register) == {"S1": A}
+    assert folder.succeeds() == {"S1": A, "S2": B}
+
+
+run_tests(globals())

@@ -6,7 +6,8 @@ No code may go to two sites.
 import itertools
 import os
 
-from daily_folder import A, B, Folder
+from daily_folder import NO_CODES, A, B, Folder
+from runner import run_tests
 
 
 def by_a_relative_link(target, name):
@@ -42,7 +43,22 @@ def share(link, has_a_master, has_codes, order):
         assert folders[0].register.samefile(folders[1].register), "the register has split in two"
 
 
-def a_link_to_nothing_is_refused_as_a_link():
+def test_no_kind_of_link_splits_a_register():
+    links = [os.symlink, os.link, by_a_relative_link, by_way_of(os.symlink, os.symlink), by_way_of(os.link, os.symlink)]
+    for case in itertools.product(links, [True, False], [True, False], [1, -1]):
+        share(*case)
+
+
+def test_a_link_to_a_master_register_is_refused():
+    master = Folder().register
+    for folder in Folder(A), Folder(A, B):
+        folder.register.unlink()
+        folder.register.symlink_to(master)
+        assert "Keep one register in one folder" in folder.refuses()
+    assert master.read_text() == NO_CODES
+
+
+def test_a_link_to_nothing_is_refused_as_a_link():
     folder = Folder(A)
     folder.register.unlink()
     folder.register.symlink_to("missing.csv")
@@ -50,7 +66,7 @@ def a_link_to_nothing_is_refused_as_a_link():
     assert folder.register.is_symlink()
 
 
-def a_link_to_the_whole_folder_is_still_one_folder():
+def test_a_link_to_the_whole_folder_is_still_one_folder():
     folder = Folder(A)
     shortcut = folder.path.with_name("shortcut")
     shortcut.symlink_to(folder.path)
@@ -58,8 +74,4 @@ def a_link_to_the_whole_folder_is_still_one_folder():
     assert folder.succeeds() == {"S1": A}
 
 
-LINKS = [os.symlink, os.link, by_a_relative_link, by_way_of(os.symlink, os.symlink), by_way_of(os.link, os.symlink)]
-for case in itertools.product(LINKS, [True, False], [True, False], [1, -1]):
-    share(*case)
-a_link_to_nothing_is_refused_as_a_link()
-a_link_to_the_whole_folder_is_still_one_folder()
+run_tests(globals())

@@ -3,9 +3,11 @@
 import subprocess
 
 from daily_folder import NO_CODES, A, B, Folder, datums_in
+from runner import run_tests
 
-# Folders that were kept this way are still in use. Its copies are of the register before each run.
-OLDER_ROUTINE = """
+# Before there was a daily.sh, crews pasted these lines into a shell, and their folders are still in
+# use. The register is copied before it's updated, so the last run's codes are in no copy.
+PASTED_LINES = """
 out/designate --sites --register register.csv project.json squares.csv > register.new &&
   cp register.csv "register-$1.csv" &&
   mv register.new register.csv &&
@@ -13,11 +15,11 @@ out/designate --sites --register register.csv project.json squares.csv > registe
 """
 
 
-def run_older_routine(folder, time):
-    subprocess.run(["sh", "-c", OLDER_ROUTINE, "sh", time], cwd=folder.path, check=True)
+def run_pasted_lines(folder, time):
+    subprocess.run(["sh", "-c", PASTED_LINES, "sh", time], cwd=folder.path, check=True)
 
 
-def the_newest_copy_restores_every_code():
+def test_the_newest_copy_restores_every_code():
     folder = Folder(A)
     folder.succeeds()
     folder.walk(B)
@@ -26,7 +28,7 @@ def the_newest_copy_restores_every_code():
     assert folder.succeeds() == {"S1": A, "S2": B}
 
 
-def saving_names_over_a_newer_register_is_refused():
+def test_saving_names_over_a_newer_register_is_refused():
     folder = Folder((0, 5))
     folder.succeeds()
     in_the_spreadsheet = folder.register.read_text().replace("S1,,", "S1,Cerro,")
@@ -42,23 +44,23 @@ def saving_names_over_a_newer_register_is_refused():
     assert "S1,Cerro," in folder.register.read_text()
 
 
-def a_folder_from_the_older_routine_is_accepted():
+def test_a_folder_that_was_kept_with_the_pasted_lines_is_accepted():
     folder = Folder(A)
-    run_older_routine(folder, "20260101-180000")
+    run_pasted_lines(folder, "20260101-180000")
     folder.register.write_bytes(b'\xef\xbb\xbfnorth, east,name,code\r\n0, 9,"Cerro, alto",S1 \r\n')
     folder.walk(B)
-    run_older_routine(folder, "20260102-180000")
+    run_pasted_lines(folder, "20260102-180000")
 
-    # It left these behind if it was stopped.
+    # The lines left these behind if they were stopped.
     (folder.path / "register-20260103-180000.csv").touch()
     (folder.path / "register.new").touch()
     folder.walk((5, -5))
     assert folder.succeeds() == {"S1": A, "S2": B, "S3": (5, -5)}
 
 
-def the_older_routines_last_codes_are_known_from_its_report():
+def test_a_code_that_is_in_no_copy_is_known_from_the_report():
     folder = Folder(A)
-    run_older_routine(folder, "20260101-180000")
+    run_pasted_lines(folder, "20260101-180000")
     folder.walk(B)
     folder.restore()
     assert "S1, which is in report.txt" in folder.refuses()
@@ -68,7 +70,7 @@ def the_older_routines_last_codes_are_known_from_its_report():
     assert folder.succeeds() == {"S1": A, "S2": B}
 
 
-def a_damaged_copy_is_refused_until_it_is_moved_away():
+def test_a_damaged_copy_is_refused_until_it_is_moved_away():
     folder = Folder(A)
     folder.succeeds()
     [copy] = folder.copies()
@@ -78,42 +80,10 @@ def a_damaged_copy_is_refused_until_it_is_moved_away():
     assert folder.succeeds() == {"S1": A}
 
 
-def a_link_to_a_master_register_is_refused():
-    master = Folder().register
-    for folder in Folder(A), Folder(A, B):
-        folder.register.unlink()
-        folder.register.symlink_to(master)
-        assert "Keep one register in one folder" in folder.refuses()
-    assert master.read_text() == NO_CODES
-
-
-def a_second_run_is_refused_while_the_first_is_under_way():
-    folder = Folder(A)
-    with open(folder.sheet, "a") as sheet:
-        sheet.writelines(f"{east},{north},90,0,0,0,0,0,1\n" for east in range(500) for north in range(10, 510))
-
-    with folder.held_run() as first:
-        while not first.next.startswith("mv"):
-            first.step()
-        folder.walk(B)
-        assert "Another run is under way" in folder.refuses()
-        assert first.finish() == 0
-
-    assert datums_in(folder.register) == {"S1": A}
-    assert folder.succeeds() == {"S1": A, "S2": B}
-
-
-def a_users_cdpath_does_not_get_into_the_register():
+def test_a_users_cdpath_does_not_get_into_the_register():
     folder = Folder(A)
     folder.environment["CDPATH"] = str(folder.path)
     assert folder.succeeds() == {"S1": A}
 
 
-the_newest_copy_restores_every_code()
-saving_names_over_a_newer_register_is_refused()
-a_folder_from_the_older_routine_is_accepted()
-the_older_routines_last_codes_are_known_from_its_report()
-a_damaged_copy_is_refused_until_it_is_moved_away()
-a_link_to_a_master_register_is_refused()
-a_second_run_is_refused_while_the_first_is_under_way()
-a_users_cdpath_does_not_get_into_the_register()
+run_tests(globals())
