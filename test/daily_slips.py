@@ -70,6 +70,21 @@ def test_a_code_that_is_in_no_copy_is_known_from_the_report():
     assert folder.succeeds() == {"S1": A, "S2": B}
 
 
+def test_each_lost_code_is_named_once_with_the_newest_file_that_has_it():
+    folder = Folder(A)
+    folder.succeeds()
+    folder.succeeds()
+    folder.walk(B)
+    run_pasted_lines(folder, "20260101-180000")
+    folder.register.write_text(NO_CODES)
+    assert folder.refuses() == (
+        "daily.sh: register.csv lacks these codes, or has moved their datums:\n"
+        f"  S1 at (9,0), which is in {folder.copies()[-1].name}\n"
+        "  S2, which is in report.txt\n"
+        'Nothing was changed. See "If the routine refuses" in README.md.\n'
+    )
+
+
 def test_a_damaged_copy_is_refused_until_it_is_moved_away():
     folder = Folder(A)
     folder.succeeds()
