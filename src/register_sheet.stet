@@ -89,6 +89,10 @@ fn exact_cell(rows: csv.Reader, header: [Text], column: Str) -> Str {
 }
 
 // The updated register, with a new code for each site that had none.
+//
+// `list_codes` in daily.sh reads this for a survey with no squares, and splits it at every comma.
+// It needs `code` to be the first column, and no cell from `east` or `north` onward to have a
+// comma.
 pub fn render(designation: Designation, survey: Survey, register: Register) -> Text
     fails OutOfCodes {
   var text = csv_line(columns)
