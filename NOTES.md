@@ -49,8 +49,6 @@ The register:
 - A register is refused if it repeats a column, or if a row that isn't blank has more or fewer cells
   than the header.
 - The register spells a period as the text report does, with � for each control character.
-- Codes run out only when a site needs one above `S999999999`. Unused codes below the highest are
-  never issued.
 - `--register` given twice exits with 2, since one register's codes would be lost.
 
 The daily routine:
