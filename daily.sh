@@ -53,13 +53,11 @@ snapshot_inputs() {
 # The register has to have every code that's in a dated copy, or in the last report.
 refuse_lost_codes() {
   write_blank_survey
-  print_copies > "$work/copied.rows"
-  print_register register.csv > "$work/kept.rows"
-  list_codes "$work/copied.rows" > "$work/copied"
-  list_codes "$work/kept.rows" > "$work/kept"
-  list_sites_only_in_report > "$work/reported"
+  list_copied_codes > "$work/copied"
+  list_codes register.csv > "$work/kept"
+  list_unmatched_report_codes > "$work/unmatched"
 
-  lost=$(lost_from_copies && lost_from_report)
+  lost=$(lost_copied_codes && lost_report_codes)
   [ -z "$lost" ] || refuse "register.csv lacks these codes, or has moved their datums:
 $(echo "$lost" | sort -k 1.4n)
 $advice"
@@ -75,80 +73,76 @@ write_blank_survey() {
   } }' > "$work/blank.json"
 }
 
-# Prints every dated copy, oldest first, since the newest may have been cut short or have lost a
-# code. It also sets $newest_copy.
-print_copies() {
+# Every dated copy is read, oldest first, since the newest may have been cut short or have lost a
+# code. This also sets $newest_copy.
+list_copied_codes() {
   newest_copy=
   d='[0-9]'
   for copy in register-$d$d$d$d$d$d$d$d-$d$d$d$d$d$d.csv; do
     [ -e "$copy" ] || continue
     cp "$copy" "$work"
-    print_register "$copy"
+    list_codes "$copy"
     newest_copy=$copy
   done
 }
 
-# Prints the name of a register that's in the work folder, and then its header and rows.
-print_register() {
-  [ -s "$work/$1" ] || return 0
-  echo "$1"
-  designate --sites --register "$1" blank.json blank.csv || refuse "$1 can't be read. $advice"
-}
-
-# Reads what print_register wrote. Prints a line such as `S1 (9,0) FILE` for each code and datum,
-# with the last file that has them.
+# Prints a line such as `S1 (9,0) FILE` for each code in a register that's in the work folder.
 #
 # This relies on `render` in src/register_sheet.stet. The code comes first. A name may have commas,
 # and no later cell does, so the datum's columns are counted from the end.
 list_codes() {
-  awk -F, '
-    NF == 1 { file = $0; next }
-    $1 == "code" {
+  [ -s "$work/$1" ] || return 0
+  designate --sites --register "$1" blank.json blank.csv > "$work/rows" ||
+    refuse "$1 can't be read. $advice"
+
+  awk -F, -v file="$1" '
+    NR == 1 {
       for (column = 1; column <= NF; column++) {
         if ($column == "east") after_east = NF - column
         if ($column == "north") after_north = NF - column
       }
       next
     }
-    { found_in[$1 " (" $(NF - after_east) "," $(NF - after_north) ")"] = file }
-    END { for (code_and_datum in found_in) print code_and_datum, found_in[code_and_datum] }
-  ' "$1"
+    { print $1, "(" $(NF - after_east) "," $(NF - after_north) ")", file }
+  ' "$work/rows"
 }
 
-# Prints a line such as `S1 Squares (9,0) (9,1)` for each site in report.txt whose code is in no
-# copy. That happens if a copy was lost, or if the register was updated without this script.
+# Prints each code in report.txt that the register doesn't have at that site. The report doesn't say
+# which square is a site's datum, so any of them will do.
 #
 # This relies on `render` in src/text_report.stet. A site's title is like `Cluster 2 (S1): site`,
 # and the next line lists its squares.
-list_sites_only_in_report() {
+list_unmatched_report_codes() {
   [ -f report.txt ] || return 0
   awk '
-    FILENAME == ARGV[1] { copied[$1]; next }
+    FILENAME == ARGV[1] { datum[$1] = $2; next }
     /^Cluster [0-9]+ \(S[0-9]+\): site$/ {
       code = $3
       gsub(/[():]/, "", code)
       getline squares
-      if (!(code in copied)) print code, squares
+      if (datum[code] == "" || !index(squares, datum[code])) print code
     }
-  ' "$work/copied" report.txt
+  ' "$work/kept" report.txt
 }
 
-# A copied code has to have the same datum in the register.
-lost_from_copies() {
+# A copied code has to have the same datum in the register. The newest copy that has it is named.
+lost_copied_codes() {
   awk '
     FILENAME == ARGV[1] { datum[$1] = $2; next }
-    datum[$1] != $2 { print "  " $1 " at " $2 ", which is in " $3 }
+    datum[$1] != $2 { found_in[$1 " at " $2] = $3 }
+    END { for (code in found_in) print "  " code ", which is in " found_in[code] }
   ' "$work/kept" "$work/copied"
 }
 
-# The report doesn't say which square is a site's datum, so any of them will do.
-lost_from_report() {
-  [ -s "$work/reported" ] || return 0
+# The report only counts for a code that's in no copy. There are such codes if a copy was lost, or
+# if the register was updated without this script.
+lost_report_codes() {
+  [ -s "$work/unmatched" ] || return 0
   awk '
-    FILENAME == ARGV[1] { datum[$1] = $2; next }
-    !($1 in datum) || !index($0, datum[$1]) { lost[$1] }
+    FILENAME == ARGV[1] { lost[$1]; next }
+    { delete lost[$1] }
     END { for (code in lost) print "  " code ", which is in report.txt" }
-  ' "$work/kept" "$work/reported"
+  ' "$work/unmatched" "$work/copied"
 }
 
 update_register_and_report() {

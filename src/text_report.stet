@@ -9,9 +9,9 @@ import ./links { Link }
 import ./register { Code, Register, code_label }
 import ./survey { Survey, UnresolvedKind, unresolved_kind }
 
-// `list_sites_only_in_report` in daily.sh reads this report, even one that an earlier build wrote.
-// It needs a site's title to be like `Cluster 2 (S1): site`, with its squares on the next line,
-// each like `(9,0)`. With another title, it would miss a lost code and say nothing.
+// `list_unmatched_report_codes` in daily.sh reads this report, even one that an earlier build
+// wrote. It needs a site's title to be like `Cluster 2 (S1): site`, with its squares on the next
+// line, each like `(9,0)`. With another title, it would miss a lost code and say nothing.
 pub fn render(
   designation: Designation,
   survey: Survey,
